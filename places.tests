@@ -1,0 +1,43 @@
+test "links run both ways, and repeats and loops are dropped" {
+  places = Places([1, 0, 5], [(2, 0), (0, 1), (1, 0), (1, 1)])
+  expect places.links == [[1, 2], [0], [0]]
+  expect places.count() == 3 and places.seat_count == 6
+}
+
+test "a bad map is refused" {
+  expect Places([1, -1], []) fails :negative_capacity(1)
+  expect Places([1, 1], [(0, 2)]) fails :bad_link(0, 2)
+  expect Places([1, 1], [(-1, 0)]) fails :bad_link(-1, 0)
+  expect Places([Int.max_value()], []) fails :too_large
+  expect Places([1 << 56, 1], []) fails :too_large
+  expect Places.grid(1 << 40, 1 << 40) fails :too_large
+}
+
+test "a single row that wraps is a ring" {
+  expect Places.grid(4, 1, wraps: true).links == [[1, 3], [0, 2], [1, 3], [0, 2]]
+}
+
+fn distance(a: Int, b: Int, length: Int, wraps: Bool) -> Int {
+  direct = (a - b).abs()
+  if wraps { min(direct, length - direct) } else { direct }
+}
+
+test "a grid links just the cells that touch" {
+  columns = each(0..5)
+  rows = each(0..5)
+  diagonals = each(false, true)
+  wraps = each(false, true)
+  grid = Places.grid(columns, rows, 2, diagonals, wraps)
+  expect grid.count() == columns * rows and grid.capacities.all(capacity => capacity == 2)
+
+  for a in 0..grid.count() {
+    var touching = List<PlaceId>()
+    for b in 0..grid.count() {
+      across = distance(a % columns, b % columns, columns, wraps)
+      down = distance(a / columns, b / columns, rows, wraps)
+      if (if diagonals { max(across, down) } else { across + down }) == 1 { touching.push(b) }
+    }
+
+    expect grid.links[a] == touching
+  }
+}
