@@ -1,0 +1,127 @@
+// Who lives where.
+
+import random { Rng }
+import ./places { PlaceId, Places }
+
+// Agents are numbered from 0, in the order that they were given.
+pub type AgentId = Size
+
+pub type PlacementError =
+  | not_one_home_each(agents: Int, homes: Int)
+  | no_such_place(agent: AgentId, place: Int)
+  | over_capacity(PlaceId)
+  | too_few_seats(agents: Int, seats: Int)
+
+PlacementError is Shown {
+  fn text(self) -> Text {
+    match self {
+      :not_one_home_each(agents, homes) => "there are {agents} agents, but {homes} homes"
+      :no_such_place(agent, place) => "agent {agent} is in place {place}, which doesn't exist"
+      :over_capacity(place) => "place {place} has more agents than its capacity"
+      :too_few_seats(agents, seats) => "there are {agents} agents, but only {seats} seats"
+    }
+  }
+}
+
+// A copy shares the places and the agents with the original.
+pub type Population<Agent: Owned> {
+  pub readonly places: Frozen<Places>,
+  pub readonly agents: Frozen<List<Agent>>,
+  // The place of each agent.
+  pub readonly homes: List<PlaceId>,
+  // The agents in each place. They're in rising order, so that what a score sees depends only on
+  // who is where, and not on who came first.
+  pub readonly occupants: List<List<AgentId>>,
+}
+  claim @homes.size == @agents.size and @occupants.size == @places.capacities.size
+  // Every agent is listed at its home, and nowhere else, and only once.
+  claim every agent, home in @homes { home < @occupants.size and @occupants[home].has(agent) }
+  claim every place, listed in @occupants {
+    every agent in listed { agent < @homes.size and @homes[agent] == place }
+  }
+  claim every listed in @occupants { is_rising(listed) }
+  // No place is over its capacity.
+  claim every place, listed in @occupants { listed.size <= @places.capacities[place] }
+
+spec fn is_rising(agents: [AgentId]) -> Bool {
+  every j in 0..agents.size {
+    every i in 0..j { agents[i] < agents[j] }
+  }
+}
+
+// Puts each agent in the place that `homes` gives for it.
+pub fn Population.new(
+  take places: Places,
+  take agents: List<Agent>,
+  homes: [Int],
+) -> Population<Agent> fails PlacementError {
+  claim if succeeds { result.homes == homes }
+
+  housed(Frozen.of(places), Frozen.of(agents), homes)
+}
+
+// Puts the agents in seats at random, so a place with twice the capacity draws twice as many.
+pub fn Population.scattered(
+  take places: Places,
+  take agents: List<Agent>,
+  seed: Int,
+) -> Population<Agent> fails PlacementError {
+  if agents.size > places.seat_count {
+    fail :too_few_seats(agents: agents.size, seats: places.seat_count)
+  }
+
+  var rng = random.new(seed)
+  homes = random_homes(places, agents.size, edit rng)
+  Population(places, agents, homes)
+}
+
+fn housed<Agent: Owned>(
+  take places: Frozen<Places>,
+  take agents: Frozen<List<Agent>>,
+  homes: [Int],
+) -> Population<Agent> fails PlacementError {
+  claim if succeeds { result.homes == homes }
+
+  if homes.size != agents.size {
+    fail :not_one_home_each(agents: agents.size, homes: homes.size)
+  }
+
+  var checked = List<PlaceId>(), occupants = List.filled(places.count(), List<AgentId>())
+  for agent, place in homes {
+    if not 0 <= place < places.count() { fail :no_such_place(agent, place) }
+    if occupants[place].size == places.capacities[place] { fail :over_capacity(place) }
+    occupants[place].push(agent)
+    checked.push(place)
+  }
+
+  Population { places, agents, homes: checked, occupants }
+}
+
+// Draws different seats at random, and returns their places.
+fn random_homes(places: Places, count: Size, edit rng: Rng) -> List<Int> {
+  require count <= places.seat_count
+
+  var seats_through = List<Int>(), total = 0
+  for capacity in places.capacities {
+    total += capacity
+    seats_through.push(total)
+  }
+
+  // This is a Fisher-Yates shuffle that stores only the seats it has displaced, so a huge capacity
+  // costs no memory.
+  var displaced = Map<Int, Int>(), homes = List<Int>()
+  for next in 0..count {
+    drawn = next + rng.below(places.seat_count - next)
+    seat = displaced.get(drawn) else drawn
+    displaced[drawn] = displaced.get(next) else next
+    homes.push(seats_through.partition_point(through => through <= seat))
+  }
+
+  homes
+}
+
+pub fn Population.has_vacancy(self, place: PlaceId) -> Bool {
+  require place < @places.count()
+
+  @occupants[place].size < @places.capacities[place]
+}
