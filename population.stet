@@ -125,3 +125,110 @@ pub fn Population.has_vacancy(self, place: PlaceId) -> Bool {
 
   @occupants[place].size < @places.capacities[place]
 }
+
+// Returns the others in an agent's place, and then those in each linked place in turn.
+pub fn Population.neighbors(self, agent: AgentId) -> List<AgentId> {
+  require agent < @homes.size
+  claim result == @neighbor_list(agent)
+
+  home = @homes[agent]
+  linked = @places.links[home]
+  var found = List<AgentId>()
+  found.reserve(@occupants[home].size + linked.size)
+  add_all_but(edit found, @occupants[home], agent)
+  for place in linked { add_all_but(edit found, @occupants[place], agent) }
+  found
+}
+
+pub spec fn Population.neighbor_list(self, agent: AgentId) -> [AgentId] {
+  require agent < @homes.size
+
+  home = @homes[agent]
+  all_but(@occupants[home], agent)
+    + @places.links[home].flat_map(place => all_but(@occupants[place], agent))
+}
+
+spec fn all_but(agents: [AgentId], left_out: AgentId) -> List<AgentId> {
+  agents.filter(agent => agent != left_out)
+}
+
+fn add_all_but(edit found: List<AgentId>, agents: [AgentId], left_out: AgentId) {
+  claim found == old found + all_but(agents, left_out)
+
+  for agent in agents {
+    if agent != left_out { found.push(agent) }
+  }
+}
+
+// A move to a vacancy, or a trade if there's a partner.
+pub data Change { agent: AgentId, to: PlaceId, partner: AgentId? = none }
+
+// Whether there's room for a change, whatever anyone thinks of it.
+internal fn Population.is_possible(self, change: Change) -> Bool {
+  Change { agent, to, partner } = change
+  if agent >= @homes.size or to >= @places.count() or to == @homes[agent] { return false }
+  if partner is some(other) {
+    other < @homes.size and @homes[other] == to
+  } else {
+    @has_vacancy(to)
+  }
+}
+
+// Returns the neighbors that the change's agent would have after it. They don't include the agent
+// itself, and a partner counts as being in the place that the agent left.
+internal fn Population.neighbors_after(self, change: Change) -> List<AgentId> {
+  proved require @is_possible(change)
+
+  Change { agent, to, partner } = change
+  linked = @places.links[to]
+  var found = List<AgentId>()
+  found.reserve(@occupants[to].size + linked.size)
+  add_all_but(edit found, @occupants[to], partner else agent)
+  for place in linked {
+    if place == @homes[agent] and partner is some(other) {
+      add_all_but(edit found, with_added(@occupants[place], other), agent)
+    } else {
+      add_all_but(edit found, @occupants[place], agent)
+    }
+  }
+
+  found
+}
+
+internal fn Population.apply(edit self, change: Change) {
+  proved require @is_possible(change)
+  spec from = old @homes[change.agent]
+  claim identical(@places, old @places) and identical(@agents, old @agents)
+  claim every agent, home in @homes {
+    home
+      == if agent == change.agent {
+        change.to
+      } else if agent == change.partner {
+        from
+      } else {
+        (old @homes)[agent]
+      }
+  }
+
+  Change { agent, to, partner } = change
+  left = @homes[agent]
+  @occupants[left].retain(other => other != agent)
+  if partner is some(other) {
+    @occupants[to].retain(each => each != other)
+    @occupants[left] = with_added(@occupants[left], other)
+    @homes[other] = left
+  }
+
+  @occupants[to] = with_added(@occupants[to], agent)
+  @homes[agent] = to
+}
+
+fn with_added(agents: [AgentId], added: AgentId) -> List<AgentId> {
+  proved require is_rising(agents) and not agents.has(added)
+  claim is_rising(result) and result.size == agents.size + 1
+  claim every agent: AgentId { result.has(agent) == (agent == added or agents.has(agent)) }
+
+  var all = copy agents
+  all.insert(agents.find_where(agent => agent > added) else agents.size, added)
+  all
+}

@@ -40,3 +40,33 @@ test "scattering makes every choice of seats equally likely" {
   expect counts.size == 3
   expect counts.all((_, count) => 900 < count < 1100)
 }
+
+fn street() -> Population<Text> {
+  places = Places([2, 3, 1, 1], [(0, 1), (1, 2), (2, 3)])
+  Population<Text>(places, ["ann", "bo", "cy", "di", "ed"], [1, 0, 1, 0, 2])
+}
+
+test "an agent's neighbors are its housemates, and then those next door" {
+  expect street().neighbors(0) == [2, 1, 3, 4]
+  expect street().neighbors(4) == [0, 2]
+}
+
+test "a move needs a vacancy, and a trade needs a partner who lives there" {
+  expect street().is_possible(Change { agent: 0, to: 3 })
+  expect street().is_possible(Change { agent: 0, to: 2, partner: 4 })
+  expect not street().is_possible(Change { agent: 0, to: 2 })
+  expect not street().is_possible(Change { agent: 0, to: 1 })
+  expect not street().is_possible(Change { agent: 0, to: 1, partner: 2 })
+  expect not street().is_possible(Change { agent: 0, to: 3, partner: 4 })
+}
+
+test "a mover gets the neighbors that it expected" {
+  change = Change { agent: each(0..5), to: each(0..4), partner: each(none, 0, 1, 2, 3, 4) }
+  var population = street()
+  if not population.is_possible(change) { return }
+
+  expected = population.neighbors_after(change)
+  population.apply(change)
+  expect population.homes[change.agent] == change.to
+  expect population.neighbors(change.agent) == expected
+}
