@@ -1,5 +1,7 @@
 // Who lives where.
 
+part proofs/population
+
 import random { Rng }
 import ./places { PlaceId, Places }
 
@@ -149,6 +151,8 @@ pub spec fn Population.neighbor_list(self, agent: AgentId) -> [AgentId] {
 }
 
 spec fn all_but(agents: [AgentId], left_out: AgentId) -> List<AgentId> {
+  claim if is_rising(agents) { is_rising(result) }
+
   agents.filter(agent => agent != left_out)
 }
 
@@ -178,6 +182,7 @@ internal fn Population.is_possible(self, change: Change) -> Bool {
 // itself, and a partner counts as being in the place that the agent left.
 internal fn Population.neighbors_after(self, change: Change) -> List<AgentId> {
   proved require @is_possible(change)
+  claim result == @expected_neighbors(change)
 
   Change { agent, to, partner } = change
   linked = @places.links[to]
@@ -195,19 +200,78 @@ internal fn Population.neighbors_after(self, change: Change) -> List<AgentId> {
   found
 }
 
+internal spec fn Population.expected_neighbors(self, change: Change) -> [AgentId] {
+  require @is_possible(change)
+
+  all_but(@occupants[change.to], change.partner else change.agent)
+    + @places.links[change.to].flat_map(place => @expected_at(change, place))
+}
+
+spec fn Population.expected_at(self, change: Change, place: PlaceId) -> List<AgentId> {
+  require change.agent < @homes.size and place < @occupants.size
+
+  if place == @homes[change.agent] and change.partner is some(other) {
+    all_but(inserted(@occupants[place], other), change.agent)
+  } else {
+    all_but(@occupants[place], change.agent)
+  }
+}
+
+spec fn inserted(agents: [AgentId], added: AgentId) -> List<AgentId> {
+  claim if is_rising(agents) and not agents.has(added) { is_rising(result) }
+  claim every agent: AgentId { result.has(agent) == (agent == added or agents.has(agent)) }
+
+  at = agents.find_where(agent => agent > added) else agents.size
+  agents[..at] + [added] + agents[at..]
+}
+
+// The same trade, as the partner sees it.
+internal fn Population.reversed(self, change: Change, partner: AgentId) -> Change {
+  require change.agent < @homes.size
+
+  Change { agent: partner, to: @homes[change.agent], partner: change.agent }
+}
+
+// Whether a place is the other one, or is linked to it.
+internal spec fn Population.is_near(self, place: PlaceId, other: PlaceId) -> Bool {
+  require other < @occupants.size
+
+  place == other or @places.links[other].has(place)
+}
+
+// Whether the change's agent, and its partner if it has one, are all that have moved.
+internal spec fn Population.leads_to(self, change: Change, after: Population<Agent>) -> Bool {
+  require @is_possible(change)
+
+  identical(after.places, @places)
+    and identical(after.agents, @agents)
+    and every agent, home in after.homes {
+      home
+        == if agent == change.agent {
+          change.to
+        } else if agent == change.partner {
+          @homes[change.agent]
+        } else {
+          @homes[agent]
+        }
+    }
+}
+
 internal fn Population.apply(edit self, change: Change) {
   proved require @is_possible(change)
   spec from = old @homes[change.agent]
-  claim identical(@places, old @places) and identical(@agents, old @agents)
+  claim (old self).leads_to(change, self)
+
+  // Those who move get the neighbors that they expected, and those far away keep theirs.
+  claim @neighbor_list(change.agent) == (old self).expected_neighbors(change)
+  claim if change.partner is some(other) {
+    @neighbor_list(other) == (old self).expected_neighbors((old self).reversed(change, other))
+  }
+
   claim every agent, home in @homes {
-    home
-      == if agent == change.agent {
-        change.to
-      } else if agent == change.partner {
-        from
-      } else {
-        (old @homes)[agent]
-      }
+    @is_near(home, from)
+      or @is_near(home, change.to)
+      or @neighbor_list(agent) == (old self).neighbor_list(agent)
   }
 
   Change { agent, to, partner } = change
@@ -221,12 +285,23 @@ internal fn Population.apply(edit self, change: Change) {
 
   @occupants[to] = with_added(@occupants[to], agent)
   @homes[agent] = to
+
+  proof mover_gets_expected(old self, change, self)
+  proof if partner is some(other) {
+    mover_gets_expected(old self, (old self).reversed(change, other), self)
+  }
+
+  prove every each, home in @homes {
+    if not @is_near(home, left) and not @is_near(home, to) {
+      @neighbor_list(each) == (old self).neighbor_list(each)
+    }
+  } by {
+    far_agent_keeps_neighbors(old self, change, self, each)
+  }
 }
 
 fn with_added(agents: [AgentId], added: AgentId) -> List<AgentId> {
-  proved require is_rising(agents) and not agents.has(added)
-  claim is_rising(result) and result.size == agents.size + 1
-  claim every agent: AgentId { result.has(agent) == (agent == added or agents.has(agent)) }
+  claim result == inserted(agents, added)
 
   var all = copy agents
   all.insert(agents.find_where(agent => agent > added) else agents.size, added)

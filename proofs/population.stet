@@ -1,0 +1,67 @@
+// Lemmas about what a change does to each agent's neighbors.
+
+part of population
+
+proof fn same_members(a: [AgentId], b: [AgentId]) {
+  require is_rising(a) and is_rising(b)
+  require (every agent in a { b.has(agent) }) and every agent in b { a.has(agent) }
+  claim a == b
+
+  same_members_sorted(a, b, (x, y) => x < y)
+}
+
+// This holds for a trade's partner too, since the reversed change leads to the same population.
+proof fn mover_gets_expected<Agent: Owned>(
+  before: Population<Agent>,
+  change: Change,
+  after: Population<Agent>,
+) {
+  require before.is_possible(change) and before.leads_to(change, after)
+  claim after.neighbor_list(change.agent) == before.expected_neighbors(change)
+
+  Change { agent, to, partner } = change
+  linked = before.places.links[to]
+  same_members(
+    all_but(after.occupants[to], agent),
+    all_but(before.occupants[to], partner else agent),
+  )
+  prove every place in linked {
+    all_but(after.occupants[place], agent) == before.expected_at(change, place)
+  } by {
+    same_members(all_but(after.occupants[place], agent), before.expected_at(change, place))
+  }
+
+  flat_map_same(
+    linked,
+    place => all_but(after.occupants[place], agent),
+    linked,
+    place => before.expected_at(change, place),
+  )
+}
+
+proof fn far_agent_keeps_neighbors<Agent: Owned>(
+  before: Population<Agent>,
+  change: Change,
+  after: Population<Agent>,
+  agent: AgentId,
+) {
+  require before.is_possible(change) and before.leads_to(change, after)
+  require agent < after.homes.size
+  require not after.is_near(after.homes[agent], before.homes[change.agent])
+  require not after.is_near(after.homes[agent], change.to)
+  claim after.neighbor_list(agent) == before.neighbor_list(agent)
+
+  home = after.homes[agent]
+  linked = before.places.links[home]
+  same_members(after.occupants[home], before.occupants[home])
+  prove every place in linked { after.occupants[place] == before.occupants[place] } by {
+    same_members(after.occupants[place], before.occupants[place])
+  }
+
+  flat_map_same(
+    linked,
+    place => all_but(after.occupants[place], agent),
+    linked,
+    place => all_but(before.occupants[place], agent),
+  )
+}
