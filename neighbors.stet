@@ -5,6 +5,7 @@ pub module
 
 import ./places
 import ./population
+import ./rules
 
 pub type PlaceId = places.PlaceId
 pub type Places = places.Places
@@ -13,3 +14,8 @@ pub type PlacesError = places.PlacesError
 pub type AgentId = population.AgentId
 pub type Population<Agent: Owned> = population.Population<Agent>
 pub type PlacementError = population.PlacementError
+pub type Change = population.Change
+
+pub type Score = rules.Score
+pub type Surroundings<Agent: Owned> = rules.Surroundings<Agent>
+pub type Rules<Agent: Owned> = rules.Rules<Agent>

@@ -131,23 +131,41 @@ pub fn Population.has_vacancy(self, place: PlaceId) -> Bool {
 // Returns the others in an agent's place, and then those in each linked place in turn.
 pub fn Population.neighbors(self, agent: AgentId) -> List<AgentId> {
   require agent < @homes.size
-  claim result == @neighbor_list(agent)
+
+  @view(agent).neighbors
+}
+
+// What an agent sees from a place. Its housemates come first among its neighbors.
+internal data View { place: PlaceId, housemate_count: Size, neighbors: List<AgentId> }
+
+// A View as claims describe it, with no limit on its size.
+internal spec data Sight { place: PlaceId, housemate_count: Int, neighbors: List<AgentId> }
+
+internal spec fn View.sight(self) -> Sight {
+  Sight { place: @place, housemate_count: @housemate_count, neighbors: @neighbors }
+}
+
+internal fn Population.view(self, agent: AgentId) -> View {
+  proved require agent < @homes.size
+  claim result.sight() == @sight(agent)
 
   home = @homes[agent]
   linked = @places.links[home]
-  var found = List<AgentId>()
-  found.reserve(@occupants[home].size + linked.size)
-  add_all_but(edit found, @occupants[home], agent)
-  for place in linked { add_all_but(edit found, @occupants[place], agent) }
-  found
+  var neighbors = List<AgentId>()
+  neighbors.reserve(@occupants[home].size + linked.size)
+  add_all_but(edit neighbors, @occupants[home], agent)
+  housemate_count = neighbors.size
+  for place in linked { add_all_but(edit neighbors, @occupants[place], agent) }
+  View { place: home, housemate_count, neighbors }
 }
 
-pub spec fn Population.neighbor_list(self, agent: AgentId) -> [AgentId] {
+internal spec fn Population.sight(self, agent: AgentId) -> Sight {
   require agent < @homes.size
 
   home = @homes[agent]
-  all_but(@occupants[home], agent)
-    + @places.links[home].flat_map(place => all_but(@occupants[place], agent))
+  housemates = all_but(@occupants[home], agent)
+  next_door = @places.links[home].flat_map(place => all_but(@occupants[place], agent))
+  Sight { place: home, housemate_count: housemates.size, neighbors: housemates + next_door }
 }
 
 spec fn all_but(agents: [AgentId], left_out: AgentId) -> List<AgentId> {
@@ -178,33 +196,35 @@ internal fn Population.is_possible(self, change: Change) -> Bool {
   }
 }
 
-// Returns the neighbors that the change's agent would have after it. They don't include the agent
-// itself, and a partner counts as being in the place that the agent left.
-internal fn Population.neighbors_after(self, change: Change) -> List<AgentId> {
+// Returns what the change's agent would see after it. The agent is gone from the place that it
+// left, and its partner is there instead.
+internal fn Population.view_after(self, change: Change) -> View {
   proved require @is_possible(change)
-  claim result == @expected_neighbors(change)
+  claim result.sight() == @expected_sight(change)
 
   Change { agent, to, partner } = change
   linked = @places.links[to]
-  var found = List<AgentId>()
-  found.reserve(@occupants[to].size + linked.size)
-  add_all_but(edit found, @occupants[to], partner else agent)
+  var neighbors = List<AgentId>()
+  neighbors.reserve(@occupants[to].size + linked.size)
+  add_all_but(edit neighbors, @occupants[to], partner else agent)
+  housemate_count = neighbors.size
   for place in linked {
     if place == @homes[agent] and partner is some(other) {
-      add_all_but(edit found, with_added(@occupants[place], other), agent)
+      add_all_but(edit neighbors, with_added(@occupants[place], other), agent)
     } else {
-      add_all_but(edit found, @occupants[place], agent)
+      add_all_but(edit neighbors, @occupants[place], agent)
     }
   }
 
-  found
+  View { place: to, housemate_count, neighbors }
 }
 
-internal spec fn Population.expected_neighbors(self, change: Change) -> [AgentId] {
+internal spec fn Population.expected_sight(self, change: Change) -> Sight {
   require @is_possible(change)
 
-  all_but(@occupants[change.to], change.partner else change.agent)
-    + @places.links[change.to].flat_map(place => @expected_at(change, place))
+  housemates = all_but(@occupants[change.to], change.partner else change.agent)
+  next_door = @places.links[change.to].flat_map(place => @expected_at(change, place))
+  Sight { place: change.to, housemate_count: housemates.size, neighbors: housemates + next_door }
 }
 
 spec fn Population.expected_at(self, change: Change, place: PlaceId) -> List<AgentId> {
@@ -263,15 +283,13 @@ internal fn Population.apply(edit self, change: Change) {
   claim (old self).leads_to(change, self)
 
   // Those who move get the neighbors that they expected, and those far away keep theirs.
-  claim @neighbor_list(change.agent) == (old self).expected_neighbors(change)
+  claim @sight(change.agent) == (old self).expected_sight(change)
   claim if change.partner is some(other) {
-    @neighbor_list(other) == (old self).expected_neighbors((old self).reversed(change, other))
+    @sight(other) == (old self).expected_sight((old self).reversed(change, other))
   }
 
   claim every agent, home in @homes {
-    @is_near(home, from)
-      or @is_near(home, change.to)
-      or @neighbor_list(agent) == (old self).neighbor_list(agent)
+    @is_near(home, from) or @is_near(home, change.to) or @sight(agent) == (old self).sight(agent)
   }
 
   Change { agent, to, partner } = change
@@ -293,7 +311,7 @@ internal fn Population.apply(edit self, change: Change) {
 
   prove every each, home in @homes {
     if not @is_near(home, left) and not @is_near(home, to) {
-      @neighbor_list(each) == (old self).neighbor_list(each)
+      @sight(each) == (old self).sight(each)
     }
   } by {
     far_agent_keeps_neighbors(old self, change, self, each)

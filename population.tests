@@ -65,8 +65,8 @@ test "a mover gets the neighbors that it expected" {
   var population = street()
   if not population.is_possible(change) { return }
 
-  expected = population.neighbors_after(change)
+  expected = population.view_after(change)
   population.apply(change)
   expect population.homes[change.agent] == change.to
-  expect population.neighbors(change.agent) == expected
+  expect population.view(change.agent) == expected
 }

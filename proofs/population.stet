@@ -17,7 +17,7 @@ proof fn mover_gets_expected<Agent: Owned>(
   after: Population<Agent>,
 ) {
   require before.is_possible(change) and before.leads_to(change, after)
-  claim after.neighbor_list(change.agent) == before.expected_neighbors(change)
+  claim after.sight(change.agent) == before.expected_sight(change)
 
   Change { agent, to, partner } = change
   linked = before.places.links[to]
@@ -49,7 +49,7 @@ proof fn far_agent_keeps_neighbors<Agent: Owned>(
   require agent < after.homes.size
   require not after.is_near(after.homes[agent], before.homes[change.agent])
   require not after.is_near(after.homes[agent], change.to)
-  claim after.neighbor_list(agent) == before.neighbor_list(agent)
+  claim after.sight(agent) == before.sight(agent)
 
   home = after.homes[agent]
   linked = before.places.links[home]

@@ -1,0 +1,127 @@
+// What agents want, and which moves and trades that permits.
+
+import ./places { PlaceId }
+import ./population { AgentId, Change, Population, Sight, View }
+
+// Higher is better. NaN is ruled out since it's neither better nor worse than anything, so an agent
+// would silently be stuck with it. The usual cause is a share of no neighbors.
+pub type Score = F64 where not it.is_nan(), "a score can't be NaN"
+
+// All that a score can see of the population.
+pub type Surroundings<Agent: Owned> {
+  pub readonly place: PlaceId,
+  // The others in this place, and then those in each linked place. Places come in order of their
+  // numbers, and so do the agents within a place.
+  pub readonly neighbors: List<read Agent>,
+  housemate_count: Size,
+}
+
+// The neighbors who are in the same place.
+pub fn Surroundings.housemates(self) -> [read Agent] { @neighbors[..@housemate_count] }
+
+// The neighbors who are in linked places.
+pub fn Surroundings.next_door(self) -> [read Agent] { @neighbors[@housemate_count..] }
+
+// Returns the fraction of the neighbors who pass a test, or none if there are no neighbors.
+pub fn Surroundings.share(self, matches: fn(Agent) -> Bool) -> F64? {
+  if @neighbors.is_empty() { return none }
+  F64(@neighbors.count(neighbor => matches(neighbor))) / F64(@neighbors.size)
+}
+
+pub data Rules<Agent: Owned> {
+  score: fn(Agent, Surroundings<Agent>) -> Score,
+  // An agent that scores at least this much is content, and stays where it is.
+  content_at: Score,
+  allows_moves: Bool = true,
+  allows_trades: Bool = true,
+}
+
+// Returns an agent's score where it is now.
+pub fn Rules.score_of(self, population: Population<Agent>, agent: AgentId) -> Score {
+  require agent < population.homes.size
+  claim identical(some(result), @actual_score(population, agent))
+
+  @judge(population.agents, agent, population.view(agent))
+}
+
+// Returns the score that the change's agent would have after it.
+internal fn Rules.score_after(self, population: Population<Agent>, change: Change) -> Score {
+  proved require population.is_possible(change)
+  claim identical(some(result), @expected_score(population, change))
+
+  @judge(population.agents, change.agent, population.view_after(change))
+}
+
+fn Rules.judge(self, agents: [Agent], agent: AgentId, view: View) -> Score {
+  neighbors: List<read Agent> = view.neighbors.map(neighbor => agents[neighbor])
+  around = Surroundings { place: view.place, neighbors, housemate_count: view.housemate_count }
+  @score(agents[agent], around)
+}
+
+// Whether a move or trade is permitted: there's room for it, its kind is allowed, and everyone who
+// would move is discontented and would score higher.
+pub fn Rules.permits(self, population: Population<Agent>, change: Change) -> Bool {
+  claim result == @is_permitted(population, change)
+
+  if not population.is_possible(change) { return false }
+  partner = change.partner else return @allows_moves and @wants(population, change)
+  @allows_trades
+    and @wants(population, change)
+    and @wants(population, population.reversed(change, partner))
+}
+
+fn Rules.wants(self, population: Population<Agent>, change: Change) -> Bool {
+  proved require population.is_possible(change)
+
+  now = @score_of(population, change.agent)
+  now < @content_at and @score_after(population, change) > now
+}
+
+// The claims are written in terms of these definitions. A score is none in them only if the user's
+// function would never return.
+
+internal spec fn Rules.is_permitted(self, population: Population<Agent>, change: Change) -> Bool {
+  population.is_possible(change)
+    and @is_wanted(population, change)
+    and if change.partner is some(partner) {
+      @allows_trades and @is_wanted(population, population.reversed(change, partner))
+    } else {
+      @allows_moves
+    }
+}
+
+internal spec fn Rules.is_wanted(self, population: Population<Agent>, change: Change) -> Bool {
+  require population.is_possible(change)
+
+  @actual_score(population, change.agent) is some(now)
+    and @expected_score(population, change) is some(then)
+    and now < @content_at
+    and then > now
+}
+
+internal spec fn Rules.actual_score(self, population: Population<Agent>, agent: AgentId) -> Score? {
+  require agent < population.homes.size
+
+  @score_for(population.agents, agent, population.sight(agent))
+}
+
+internal spec fn Rules.expected_score(
+  self,
+  population: Population<Agent>,
+  change: Change,
+) -> Score? {
+  require population.is_possible(change)
+
+  @score_for(population.agents, change.agent, population.expected_sight(change))
+}
+
+spec fn Rules.score_for(self, agents: Frozen<List<Agent>>, agent: AgentId, sight: Sight) -> Score? {
+  opaque
+  Sight { place, housemate_count, neighbors } = sight
+  if not 0 <= housemate_count <= neighbors.size <= 1 << 48 { return none }
+  @judge_or_none(agents, agent, View { place, housemate_count, neighbors })
+}
+
+fn Rules.judge_or_none(self, agents: [Agent], agent: AgentId, view: View) -> Score? {
+  @judge(agents, agent, view)
+}

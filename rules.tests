@@ -1,0 +1,64 @@
+import ./places { Places }
+
+fn like_share(color: Char, around: Surroundings<Char>) -> Score {
+  around.share(other => other == color) else 0.0
+}
+
+// A row of houses, with a dot for each empty one.
+fn row(picture: Str) -> Population<Char> {
+  var agents = List<Char>(), homes = List<Int>()
+  for place, color in picture.char_list() {
+    if color == '.' { continue }
+    agents.push(color)
+    homes.push(place)
+  }
+
+  Population(Places.grid(picture.size, 1), agents, homes)
+}
+
+fn wanting(share: Score) -> Rules<Char> { Rules<Char> { score: like_share, content_at: share } }
+
+test "a move has to raise the score, and a tie isn't enough" {
+  expect wanting(1.0).permits(row("xo.x"), Change { agent: 0, to: 2 })
+  expect not wanting(1.0).permits(row("xo.o"), Change { agent: 0, to: 2 })
+}
+
+test "an agent isn't its own neighbor when it looks next door" {
+  expect not wanting(1.0).permits(row("x."), Change { agent: 0, to: 1 })
+}
+
+test "a contented agent stays, even for a gain" {
+  expect wanting(0.6).permits(row("oxx."), Change { agent: 1, to: 3 })
+  expect not wanting(0.5).permits(row("oxx."), Change { agent: 1, to: 3 })
+}
+
+test "a trade has to improve both" {
+  expect wanting(1.0).permits(row("xoxo"), Change { agent: 1, to: 2, partner: 2 })
+  expect not wanting(1.0).permits(row("xox"), Change { agent: 0, to: 1, partner: 1 })
+  expect not wanting(1.0).permits(row("xox"), Change { agent: 1, to: 0, partner: 0 })
+}
+
+test "either kind of change can be forbidden" {
+  (allows_moves, allows_trades) = (each(false, true), each(false, true))
+  rules = Rules { ..wanting(1.0), allows_moves, allows_trades }
+  expect rules.permits(row("xo.x"), Change { agent: 0, to: 2 }) == allows_moves
+  expect rules.permits(row("xoxo"), Change { agent: 1, to: 2, partner: 2 }) == allows_trades
+}
+
+// Spells out the surroundings in the digits of the score.
+fn digits(_agent: Int, around: Surroundings<Int>) -> Score {
+  var number = Int(around.place)
+  for other in around.housemates() { number = number * 10 + other }
+  number *= 10
+  for other in around.next_door() { number = number * 10 + other }
+  F64(number)
+}
+
+test "a score sees the place, the housemates and those next door" {
+  places = Places([2, 3, 1], [(0, 1), (1, 2)])
+  population = Population<Int>(places, [1, 2, 3, 4, 5], [1, 0, 1, 0, 2])
+  rules = Rules<Int> { score: digits, content_at: 0.0 }
+  expect rules.score_of(population, 0) == 130245.0
+  expect rules.score_after(population, Change { agent: 4, to: 1 }) == 113024.0
+  expect rules.score_after(population, Change { agent: 3, to: 1, partner: 0 }) == 130125.0
+}
