@@ -281,6 +281,10 @@ internal fn Population.apply(edit self, change: Change) {
   proved require @is_possible(change)
   spec from = old @homes[change.agent]
   claim (old self).leads_to(change, self)
+  claim every place, listed in @occupants {
+    gain = if change.partner is none { Int(place == change.to) - Int(place == from) } else { 0 }
+    listed.size == (old @occupants)[place].size + gain
+  }
 
   // Those who move get the neighbors that they expected, and those far away keep theirs.
   claim @sight(change.agent) == (old self).expected_sight(change)
@@ -294,9 +298,9 @@ internal fn Population.apply(edit self, change: Change) {
 
   Change { agent, to, partner } = change
   left = @homes[agent]
-  @occupants[left].retain(other => other != agent)
+  remove_listed(edit @occupants[left], agent)
   if partner is some(other) {
-    @occupants[to].retain(each => each != other)
+    remove_listed(edit @occupants[to], other)
     @occupants[left] = with_added(@occupants[left], other)
     @homes[other] = left
   }
@@ -318,10 +322,44 @@ internal fn Population.apply(edit self, change: Change) {
   }
 }
 
+fn remove_listed(edit agents: List<AgentId>, removed: AgentId) {
+  proved require is_rising(agents) and agents.has(removed)
+  claim is_rising(agents) and agents.size == old agents.size - 1
+  claim every agent: AgentId {
+    agents.has(agent) == (agent != removed and (old agents).has(agent))
+  }
+
+  _ = agents.remove(agents.find(removed) else panic("an agent is listed at its home"))
+}
+
 fn with_added(agents: [AgentId], added: AgentId) -> List<AgentId> {
   claim result == inserted(agents, added)
 
   var all = copy agents
   all.insert(agents.find_where(agent => agent > added) else agents.size, added)
   all
+}
+
+// Returns the agents who are in either of two places or next to one, in rising order.
+internal fn Population.agents_near(self, first: PlaceId, second: PlaceId) -> List<AgentId> {
+  proved require first < @occupants.size and second < @occupants.size
+  claim every agent in result { agent < @homes.size }
+  claim every agent, home in @homes {
+    if @is_near(home, first) or @is_near(home, second) { result.has(agent) }
+  }
+
+  area = [first, second].list() + @places.links[first] + @places.links[second]
+  var near = List<AgentId>()
+  for at, place in area {
+    invariant every agent in near { agent < @homes.size }
+    invariant every agent, home in @homes {
+      if area[..at].has(home) { near.has(agent) }
+    }
+
+    near.extend(@occupants[place])
+  }
+
+  near.sort()
+  near.dedup()
+  near
 }

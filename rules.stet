@@ -80,6 +80,10 @@ fn Rules.wants(self, population: Population<Agent>, change: Change) -> Bool {
 // The claims are written in terms of these definitions. A score is none in them only if the user's
 // function would never return.
 
+internal spec fn Rules.permits_nothing(self, population: Population<Agent>) -> Bool {
+  every change: Change { not @is_permitted(population, change) }
+}
+
 internal spec fn Rules.is_permitted(self, population: Population<Agent>, change: Change) -> Bool {
   population.is_possible(change)
     and @is_wanted(population, change)

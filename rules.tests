@@ -1,22 +1,5 @@
 import ./places { Places }
-
-fn like_share(color: Char, around: Surroundings<Char>) -> Score {
-  around.share(other => other == color) else 0.0
-}
-
-// A row of houses, with a dot for each empty one.
-fn row(picture: Str) -> Population<Char> {
-  var agents = List<Char>(), homes = List<Int>()
-  for place, color in picture.char_list() {
-    if color == '.' { continue }
-    agents.push(color)
-    homes.push(place)
-  }
-
-  Population(Places.grid(picture.size, 1), agents, homes)
-}
-
-fn wanting(share: Score) -> Rules<Char> { Rules<Char> { score: like_share, content_at: share } }
+import ./samples { row, wanting }
 
 test "a move has to raise the score, and a tie isn't enough" {
   expect wanting(1.0).permits(row("xo.x"), Change { agent: 0, to: 2 })

@@ -1,0 +1,23 @@
+// Small populations for the tests.
+
+import ./places { Places }
+import ./population { Population }
+import ./rules { Rules, Score, Surroundings }
+
+pub fn like_share(color: Char, around: Surroundings<Char>) -> Score {
+  around.share(other => other == color) else 0.0
+}
+
+// A row of houses, with a dot for each empty one.
+pub fn row(picture: Str) -> Population<Char> {
+  var agents = List<Char>(), homes = List<Int>()
+  for place, color in picture.char_list() {
+    if color == '.' { continue }
+    agents.push(color)
+    homes.push(place)
+  }
+
+  Population(Places.grid(picture.size, 1), agents, homes)
+}
+
+pub fn wanting(share: Score) -> Rules<Char> { Rules<Char> { score: like_share, content_at: share } }

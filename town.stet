@@ -1,0 +1,212 @@
+// A population under its rules, with the scores and vacancies kept up to date so that a permitted
+// change is quick to find.
+
+import random { Rng }
+import ./places { PlaceId }
+import ./population { AgentId, Change, Population }
+import ./rules { Rules, Score }
+
+internal type Town<Agent: Owned> {
+  pub readonly population: Population<Agent>,
+  pub readonly rules: Rules<Agent>,
+  pub readonly scores: List<Score>,
+  pub readonly discontented: Set<AgentId>,
+  vacancies: Set<PlaceId>,
+}
+  // Nothing that's kept is ever out of date.
+  claim @scores.size == @population.homes.size
+  claim every agent, score in @scores {
+    identical(some(score), @rules.actual_score(@population, agent))
+  }
+  claim lists_the_discontented(@discontented, @scores, @rules.content_at)
+  claim every place: PlaceId {
+    @vacancies.has(place) == (place < @population.places.count() and @population.has_vacancy(place))
+  }
+
+spec fn lists_the_discontented(listed: Set<AgentId>, scores: [Score], content_at: Score) -> Bool {
+  every agent: AgentId {
+    listed.has(agent) == (agent < scores.size and scores[agent] < content_at)
+  }
+}
+
+internal fn Town.new(take population: Population<Agent>, take rules: Rules<Agent>) -> Town<Agent> {
+  claim identical(result.population, old population) and identical(result.rules, old rules)
+
+  var scores = List<Score>(), discontented = Set<AgentId>(), vacancies = Set<PlaceId>()
+  for agent in 0..population.homes.size {
+    score = rules.score_of(population, agent)
+    scores.push(score)
+    if score < rules.content_at { discontented.add(agent) }
+  }
+
+  for place in 0..population.places.count() {
+    if population.has_vacancy(place) { vacancies.add(place) }
+  }
+
+  Town { population, rules, scores, discontented, vacancies }
+}
+
+// Gives the same answer as the rules do, without scoring anyone's present place again.
+fn Town.permits(self, change: Change) -> Bool {
+  claim result == @rules.is_permitted(@population, change)
+
+  if not @population.is_possible(change) { return false }
+  partner = change.partner else return @rules.allows_moves and @wants(change)
+  @rules.allows_trades and @wants(change) and @wants(@population.reversed(change, partner))
+}
+
+fn Town.wants(self, change: Change) -> Bool {
+  proved require @population.is_possible(change)
+  claim result == @rules.is_wanted(@population, change)
+
+  now = @scores[change.agent]
+  now < @rules.content_at and @rules.score_after(@population, change) > now
+}
+
+// Returns every change that's permitted for an agent, once each.
+internal fn Town.options(self, agent: AgentId) -> List<Change> {
+  claim every change in result {
+    change.agent == agent and @rules.is_permitted(@population, change)
+  }
+
+  claim every change: Change {
+    if change.agent == agent and @rules.is_permitted(@population, change) { result.has(change) }
+  }
+
+  var found = List<Change>()
+  for index in 0..@candidate_count() {
+    invariant every earlier in 0..index {
+      change = @candidate(agent, earlier)
+      if @rules.is_permitted(@population, change) { found.has(change) }
+    }
+
+    change = @candidate(agent, index)
+    if @permits(change) { found.push(change) }
+  }
+
+  prove every change: Change {
+    if change.agent == agent and @rules.is_permitted(@population, change) { found.has(change) }
+  } by {
+    @is_a_candidate(change)
+  }
+
+  found
+}
+
+proof fn Town.is_a_candidate(self, change: Change) {
+  require @rules.is_permitted(@population, change)
+  claim any index in 0..@candidate_count() { @candidate(change.agent, index) == change }
+
+  if change.partner is some(partner) {
+    prove @discontented.has(partner)
+    prove @discontented.position(partner) is some(at)
+      and @candidate(change.agent, @move_count() + at) == change
+  } else {
+    prove @vacancies.has(change.to)
+    prove @vacancies.position(change.to) is some(at) and @candidate(change.agent, at) == change
+  }
+}
+
+// An agent's candidates are a move to each vacancy, and then a trade with each discontented agent.
+fn Town.candidate_count(self) -> Int {
+  @move_count() + if @rules.allows_trades { @discontented.size } else { 0 }
+}
+
+fn Town.move_count(self) -> Int {
+  if @rules.allows_moves { @vacancies.size } else { 0 }
+}
+
+fn Town.candidate(self, agent: AgentId, index: Int) -> Change {
+  proved require 0 <= index < @candidate_count()
+
+  if index < @move_count() { return Change { agent, to: @vacancies.key_at(index) } }
+  partner = @discontented.key_at(index - @move_count())
+  Change { agent, to: @population.homes[partner], partner }
+}
+
+// Picks one of an agent's permitted changes, each equally likely.
+internal fn Town.choose(self, agent: AgentId, edit rng: Rng) -> Change? {
+  claim if result is some(change) {
+    @rules.is_permitted(@population, change)
+  } else {
+    @is_stuck(agent)
+  }
+
+  if not @discontented.has(agent) { return none }
+
+  // A few guesses usually find one. Only an agent with few options or none pays to list them all.
+  count = @candidate_count()
+  for _ in 0..count / 8 {
+    guess = @candidate(agent, rng.below(count))
+    if @permits(guess) { return guess }
+  }
+
+  options = @options(agent)
+  if options.is_empty() { none } else { options[rng.below(options.size)] }
+}
+
+internal spec fn Town.is_stuck(self, agent: AgentId) -> Bool {
+  every change: Change {
+    if change.agent == agent { not @rules.is_permitted(@population, change) }
+  }
+}
+
+internal fn Town.is_settled(self) -> Bool {
+  claim result == @rules.permits_nothing(@population)
+
+  for agent in @discontented {
+    if not @options(agent).is_empty() { return false }
+  }
+
+  true
+}
+
+// Makes a change, and returns the agents who were content before it and now aren't.
+internal fn Town.apply(edit self, change: Change) -> List<AgentId> {
+  proved require @rules.is_permitted(@population, change)
+  claim identical(@rules, old @rules) and (old @population).leads_to(change, @population)
+  claim @scores[change.agent] > (old @scores)[change.agent]
+  claim if change.partner is some(partner) { @scores[partner] > (old @scores)[partner] }
+  claim every agent: AgentId {
+    result.has(agent) == (@discontented.has(agent) and not (old @discontented).has(agent))
+  }
+
+  left = @population.homes[change.agent]
+  @population.apply(change)
+  if change.partner is none {
+    @vacancies.add(left)
+    if not @population.has_vacancy(change.to) { @vacancies.swap_remove(change.to) }
+  }
+
+  // A score sees no further than the linked places, so nobody else's can have changed.
+  near = @population.agents_near(left, change.to)
+  var unsettled = List<AgentId>()
+  for at, agent in near {
+    invariant @scores.size == (old @scores).size
+    invariant lists_the_discontented(@discontented, @scores, @rules.content_at)
+    invariant every each, score in @scores {
+      if near[..at].has(each) {
+        identical(some(score), @rules.actual_score(@population, each))
+      } else {
+        identical(score, (old @scores)[each])
+      }
+    }
+
+    invariant every each: AgentId {
+      unsettled.has(each) == (@discontented.has(each) and not (old @discontented).has(each))
+    }
+
+    score = @rules.score_of(@population, agent)
+    was_content = @scores[agent] >= @rules.content_at
+    is_content = score >= @rules.content_at
+    @scores[agent] = score
+    if was_content and not is_content {
+      @discontented.add(agent)
+      unsettled.push(agent)
+    } else if is_content and not was_content {
+      @discontented.swap_remove(agent)
+    }
+  }
+
+  unsettled
+}

@@ -1,0 +1,30 @@
+import ./samples { row, wanting }
+
+test "an agent's options are its permitted moves and trades" {
+  town = Town(row("xoxo.x"), wanting(1.0))
+  expect town.options(0) == [Change { agent: 0, to: 4 }, Change { agent: 0, to: 3, partner: 3 }]
+  expect not town.is_settled()
+}
+
+test "a move can unsettle those it leaves" {
+  var town = Town(row("xxo..x"), wanting(1.0))
+  expect town.apply(Change { agent: 1, to: 4 }) == [0]
+  expect town.scores == [0.0, 1.0, 0.0, 1.0]
+}
+
+test "a move can unsettle those it joins" {
+  var town = Town(row("x.oo.xx"), wanting(1.0))
+  expect town.apply(Change { agent: 0, to: 4 }) == [2]
+  expect town.discontented.keys() == [0, 2]
+}
+
+test "each option is equally likely to be chosen" {
+  // With this many vacancies, both the guesses and the full list get used.
+  town = Town(row("x..............x...x"), Rules { ..wanting(1.0), allows_trades: false })
+  var rng = random.new(1), counts = Map<PlaceId, Int>()
+  for _ in 0..3000 { counts.increment((try town.choose(0, edit rng)).to) }
+
+  // The standard deviation of a count is 26.
+  expect counts.keys().sorted() == [14, 16, 18]
+  expect counts.all((_, count) => 900 < count < 1100)
+}
