@@ -3,9 +3,11 @@
 
 pub module
 
+import ./history
 import ./places
 import ./population
 import ./rules
+import ./simulation
 
 pub type PlaceId = places.PlaceId
 pub type Places = places.Places
@@ -19,3 +21,8 @@ pub type Change = population.Change
 pub type Score = rules.Score
 pub type Surroundings<Agent: Owned> = rules.Surroundings<Agent>
 pub type Rules<Agent: Owned> = rules.Rules<Agent>
+
+pub type Simulation<Agent: Owned> = simulation.Simulation<Agent>
+pub type Outcome = simulation.Outcome
+pub type Move = history.Move
+pub type Relocation = history.Relocation

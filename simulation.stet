@@ -1,0 +1,150 @@
+// Lets the discontented take turns, and records what they do.
+
+import random { Rng }
+import ./history { Move, Relocation }
+import ./population { AgentId, Change, Population }
+import ./rules { Rules, Score }
+import ./town { Town }
+
+pub type Outcome = settled | out_of_moves
+
+pub type Simulation<Agent: Owned> {
+  town: Town<Agent>,
+  rng: Rng,
+  // Those who have yet to take their turns in this round, with the next one last.
+  waiting: List<AgentId>,
+  pub readonly moves: List<Move>,
+}
+
+pub fn Simulation.new(
+  take population: Population<Agent>,
+  take rules: Rules<Agent>,
+  seed: Int,
+) -> Simulation<Agent> {
+  claim identical(result.population(), old population) and identical(result.town.rules, old rules)
+  claim result.moves.is_empty()
+
+  Simulation { town: Town(population, rules), rng: random.new(seed), waiting: [], moves: [] }
+}
+
+// Who lives where now.
+pub fn Simulation.population(self) -> read Population<Agent> { @town.population }
+
+// Each agent's score now.
+pub fn Simulation.scores(self) -> [Score] { @town.scores }
+
+// The agents who are discontented now, in rising order. A settled population may still have some.
+pub fn Simulation.discontented(self) -> List<AgentId> { @town.discontented.keys().sorted() }
+
+// Whether no permitted move or trade remains.
+pub fn Simulation.is_settled(self) -> Bool {
+  claim result == @town.rules.permits_nothing(@population())
+
+  @town.is_settled()
+}
+
+// Makes moves until the population is settled, or this call has made `max_moves`. There has to be a
+// limit, since agents can chase each other forever. Another call carries on from where it stopped.
+pub fn Simulation.run(edit self, max_moves: Size) -> Outcome {
+  claim identical(@town.rules, old @town.rules)
+  claim (result == :settled) == @town.rules.permits_nothing(@population())
+  claim @moves.size <= old @moves.size + max_moves
+  claim result == :settled or @moves.size == old @moves.size + max_moves
+
+  for _ in 0..max_moves {
+    if @step() is none { return :settled }
+  }
+
+  if @is_settled() { :settled } else { :out_of_moves }
+}
+
+// Makes one move or trade and returns it, or returns none if the population is settled.
+pub fn Simulation.step(edit self) -> Move? {
+  spec rules = old @town.rules
+  spec before = old @town.population
+  claim identical(@town.rules, rules)
+  claim (result is none) == rules.permits_nothing(before)
+  claim if result is some(move) {
+    rules.is_permitted(before, move.change())
+      and before.leads_to(move.change(), @population())
+      and identical(@moves, old @moves + [move])
+  } else {
+    identical(@population(), before) and identical(@moves, old @moves)
+  }
+
+  // Whatever the rules expected, nobody ends up somewhere else without really being better off.
+  claim every agent, home in @population().homes {
+    if home != before.homes[agent] {
+      rules.actual_score(before, agent) is some(then)
+        and rules.actual_score(@population(), agent) is some(now)
+        and then < rules.content_at
+        and now > then
+    }
+  }
+
+  change = try @next_change()
+  mover_was = @standing(change.agent)
+  partner_was = change.partner.map(partner => @standing(partner))
+  unsettled = @town.apply(change)
+  move = Move {
+    mover: @relocation(mover_was),
+    partner: partner_was.map(was => @relocation(was)),
+    unsettled,
+  }
+
+  @moves.push(move)
+  move
+}
+
+data Standing { agent: AgentId, place: Size, score: Score }
+
+fn Simulation.standing(self, agent: AgentId) -> Standing {
+  Standing { agent, place: @town.population.homes[agent], score: @town.scores[agent] }
+}
+
+fn Simulation.relocation(self, before: Standing) -> Relocation {
+  after = @standing(before.agent)
+  Relocation {
+    agent: before.agent,
+    from: before.place,
+    to: after.place,
+    score_before: before.score,
+    score_after: after.score,
+  }
+}
+
+// In a round, each agent who was discontented at its start gets one turn, in a random order. Only a
+// whole round with no change shows that there's none to be had.
+fn Simulation.next_change(edit self) -> Change? {
+  claim identical(@town, old @town) and identical(@moves, old @moves)
+  claim if result is some(change) {
+    @town.rules.is_permitted(@population(), change)
+  } else {
+    @town.rules.permits_nothing(@population())
+  }
+
+  if take_turns(@town, edit @waiting, edit @rng) is some(change) { return change }
+
+  @waiting = @town.discontented.keys()
+  @rng.shuffle(edit @waiting)
+  take_turns(@town, edit @waiting, edit @rng)
+}
+
+// Gives turns to those who are waiting, until one finds a change.
+fn take_turns<Agent: Owned>(
+  town: Town<Agent>,
+  edit waiting: List<AgentId>,
+  edit rng: Rng,
+) -> Change? {
+  claim if result is some(change) {
+    town.rules.is_permitted(town.population, change)
+  } else {
+    every agent in old waiting { town.is_stuck(agent) }
+  }
+
+  while waiting.pop() is some(agent) {
+    if town.choose(agent, edit rng) is some(change) { return change }
+  }
+
+  none
+}

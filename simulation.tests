@@ -1,0 +1,62 @@
+import ./places { Places }
+import ./rules { Surroundings }
+import ./samples { row, wanting }
+
+test "a move is recorded with its scores, and those it unsettled" {
+  var simulation = Simulation(row("x.oo.xx"), wanting(0.5), 1)
+  move = try simulation.step()
+  expect move.mover == Relocation { agent: 0, from: 0, to: 4, score_before: 0.0, score_after: 0.5 }
+  expect move.partner is none and move.unsettled.is_empty()
+  expect simulation.moves == [move] and simulation.scores() == [0.5, 1.0, 0.5, 1.0, 1.0]
+  expect simulation.step() is none
+}
+
+test "a full street sorts itself by trading" (seed: Int) {
+  var simulation = Simulation(row("xoxo"), wanting(0.5), seed)
+  expect simulation.run(10) == :settled and simulation.discontented().is_empty()
+  expect simulation.moves.size == 1 and simulation.moves[0].partner is not none
+}
+
+test "settled doesn't mean content" {
+  var simulation = Simulation(row("xo"), wanting(0.5), 1)
+  expect simulation.run(10) == :settled and simulation.moves.is_empty()
+  expect simulation.discontented() == [0, 1]
+}
+
+test "a run that settles on its last allowed move says so" {
+  var simulation = Simulation(row("x.oo.xx"), wanting(0.5), 1)
+  expect simulation.run(0) == :out_of_moves
+  expect simulation.run(1) == :settled
+}
+
+test "nobody at all is settled" {
+  var simulation = Simulation(row(each("", "..")), wanting(0.5), 1)
+  expect simulation.run(10) == :settled
+}
+
+// An x wants company, and an o wants none.
+fn chase(agent: Char, around: Surroundings<Char>) -> Score {
+  F64(if agent == 'x' { around.neighbors.size } else { 1 - around.neighbors.size })
+}
+
+test "an endless chase is never called settled" {
+  var simulation = Simulation(row("xo...."), Rules<Char> { score: chase, content_at: 1.0 }, 1)
+  expect simulation.run(500) == :out_of_moves and simulation.moves.size == 500
+}
+
+fn town_of(seed: Int) -> Simulation<Char> {
+  agents = List.filled_by(50, index => if index % 2 == 0 { Char('x') } else { Char('o') })
+  Simulation(Population.scattered(Places.grid(8, 8), agents, 7), wanting(0.5), seed)
+}
+
+test "only the seed decides a run, however it's split up or watched" (seed: Int) {
+  var whole = town_of(seed), split = town_of(seed), other = town_of(seed ^ 1)
+  _ = whole.run(12)
+  _ = other.run(12)
+  for _ in 0..4 {
+    _ = split.run(3)
+    _ = split.is_settled()
+  }
+
+  expect split.moves == whole.moves and other.moves != whole.moves
+}
