@@ -1,0 +1,165 @@
+// Replays generated runs on a slow, plain model that uses nothing of the package's.
+
+import neighbors {
+  Change, Move, Places, Population, Relocation, Rules, Score, Simulation, Surroundings,
+}
+import random
+
+type Few = Int where 0 <= it <= 3
+
+data Model {
+  capacities: List<Int>,
+  links: List<(Int, Int)>,
+  homes: List<Int>,
+  taste: Int,
+  content_at: Few,
+  allows_moves: Bool,
+  allows_trades: Bool,
+}
+
+// An arbitrary score from 0 to 3, which depends on everything that it's shown and on its order.
+fn whim(taste: Int, agent: Int, place: Int, housemates: [Int], next_door: [Int]) -> F64 {
+  var mixed = taste
+  for number in [agent, place].list() + housemates + [-1] + next_door {
+    mixed = (mixed +% number) *% 6364136223846793005 +% 1442695040888963407
+    mixed ^= mixed >> 29
+  }
+
+  F64((mixed >> 40).floor_mod(4))
+}
+
+fn score(agent: Int, around: Surroundings<Int>, taste: Int) -> Score {
+  whim(taste, agent, around.place, around.housemates().map(a => a), around.next_door().map(a => a))
+}
+
+fn Model.others_in(self, place: Int, agent: Int) -> List<Int> {
+  List
+    .filled_by(@homes.size, other => other)
+    .filter(other => other != agent and @homes[other] == place)
+}
+
+fn Model.score(self, agent: Int) -> F64 {
+  home = @homes[agent]
+  var next_door = List<Int>()
+  for place in 0..@capacities.size {
+    if place != home and (@links.has((home, place)) or @links.has((place, home))) {
+      next_door.extend(@others_in(place, agent))
+    }
+  }
+
+  whim(@taste, agent, home, @others_in(home, agent), next_door)
+}
+
+fn Model.is_content(self, agent: Int) -> Bool { @score(agent) >= F64(@content_at) }
+
+fn Model.after(self, change: Change) -> Model {
+  var homes = @homes
+  if change.partner is some(partner) { homes[partner] = homes[change.agent] }
+  homes[change.agent] = change.to
+  Model { ..self, homes }
+}
+
+fn Model.permits(self, change: Change) -> Bool {
+  var movers: List<Int> = [change.agent]
+  if change.partner is some(partner) {
+    if not @allows_trades or @homes[partner] != change.to { return false }
+    movers.push(partner)
+  } else if not @allows_moves {
+    return false
+  }
+
+  after = @after(change)
+  after.homes.count(home => home == change.to) <= @capacities[change.to]
+    and movers.all(agent => not @is_content(agent) and after.score(agent) > @score(agent))
+}
+
+fn Model.all_changes(self) -> List<Change> {
+  var changes = List<Change>()
+  for agent in 0..@homes.size {
+    for to in 0..@capacities.size { changes.push(Change { agent, to }) }
+    for partner, to in @homes { changes.push(Change { agent, to, partner }) }
+  }
+
+  changes
+}
+
+// The world is drawn from a seed, since generated lists would mostly leave it nearly empty.
+fn random_model(seed: Int, content_at: Few, allows_moves: Bool, allows_trades: Bool) -> Model {
+  var rng = random.new(seed)
+  count = rng.between(1, 6)
+  capacities = List.filled_by(count, _ => rng.below(4))
+  links = List.filled_by(rng.below(2 * count), _ => (rng.below(count), rng.below(count)))
+  var homes = List<Int>()
+  for place, capacity in capacities {
+    for _ in 0..capacity {
+      if rng.chance(0.7) { homes.push(place) }
+    }
+  }
+
+  rng.shuffle(edit homes)
+  Model { capacities, links, homes, taste: seed, content_at, allows_moves, allows_trades }
+}
+
+fn expect_recorded(relocation: Relocation, before: Model, after: Model) {
+  agent = relocation.agent
+  expect relocation.from == before.homes[agent] and relocation.to == after.homes[agent]
+  expect relocation.score_before == before.score(agent)
+  expect relocation.score_after == after.score(agent)
+}
+
+// Takes a few steps in both the package and the model, and returns the moves.
+fn replay(take world: Model, seed: Int) -> List<Move> {
+  var model = world
+  agents = List.filled_by(model.homes.size, agent => agent)
+  rules = Rules<Int> {
+    score: score(_, _, model.taste),
+    content_at: F64(model.content_at),
+    allows_moves: model.allows_moves,
+    allows_trades: model.allows_trades,
+  }
+
+  start = Population(Places(model.capacities, model.links), agents, model.homes)
+  var simulation = Simulation(start, rules, seed)
+  for change in model.all_changes() { expect rules.permits(start, change) == model.permits(change) }
+
+  for _ in 0..12 {
+    expect simulation.population().homes == model.homes
+    expect simulation.scores() == agents.map(agent => model.score(agent))
+    expect simulation.discontented() == agents.filter(agent => not model.is_content(agent))
+    is_settled = not model.all_changes().any(change => model.permits(change))
+    expect simulation.is_settled() == is_settled
+
+    step = simulation.step()
+    expect (step is none) == is_settled
+    move = step else break
+    expect model.permits(move.change())
+    after = model.after(move.change())
+    expect_recorded(move.mover, model, after)
+    if move.partner is some(partner) { expect_recorded(partner, model, after) }
+    expect move.unsettled
+      == agents.filter(agent => model.is_content(agent) and not after.is_content(agent))
+    model = after
+  }
+
+  simulation.moves
+}
+
+test "every step agrees with the model" (
+  seed: Int,
+  content_at: Few,
+  allows_moves: Bool,
+  allows_trades: Bool,
+) {
+  _ = replay(random_model(seed, content_at, allows_moves, allows_trades), seed)
+}
+
+test "the model's worlds have plenty of moves and trades" {
+  var moves = List<Move>()
+  for seed in 0..300 {
+    moves.extend(replay(random_model(seed, 2, true, true), seed))
+  }
+
+  expect moves.count(move => move.partner is none) > 100
+  expect moves.count(move => move.partner is not none) > 100
+  expect moves.count(move => not move.unsettled.is_empty()) > 100
+}
