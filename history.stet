@@ -4,6 +4,9 @@ import ./places { PlaceId }
 import ./population { AgentId, Change }
 import ./rules { Score }
 
+// Moves are numbered from 0, in the order that they were made.
+pub type MoveId = Size
+
 // One agent's part in a move.
 pub data Relocation {
   agent: AgentId,
@@ -11,6 +14,9 @@ pub data Relocation {
   to: PlaceId,
   score_before: Score,
   score_after: Score,
+  // The move that last turned this agent from content to discontented. It's none if the agent has
+  // been discontented from the start.
+  unsettled_by: MoveId?,
 }
 
 // A move to a vacancy, or a trade if there's a partner.
@@ -23,4 +29,71 @@ pub data Move {
 
 pub fn Move.change(self) -> Change {
   Change { agent: @mover.agent, to: @mover.to, partner: @partner?.agent }
+}
+
+// Returns the move that prompted this one. A trade waits until both of its agents are discontented,
+// so if they were unsettled by different moves, it's the later one.
+pub fn Move.prompted_by(self) -> MoveId? {
+  first = @mover.unsettled_by else return @partner?.unsettled_by
+  second = @partner?.unsettled_by else return first
+  max(first, second)
+}
+
+// A move, those that it prompted, those that they prompted, and so on.
+pub data Chain {
+  // In the order that they were made, so the one that began the chain is first.
+  moves: List<MoveId>,
+  // The longest line of promptings. It's 0 if the first move prompted nothing.
+  depth: Size,
+}
+
+// Whether a move's causes come before it, and each did unsettle its agent.
+internal spec fn is_explained(move: Move, earlier: [Move]) -> Bool {
+  has_its_cause(move.mover, earlier)
+    and if move.partner is some(partner) { has_its_cause(partner, earlier) }
+}
+
+spec fn has_its_cause(relocation: Relocation, earlier: [Move]) -> Bool {
+  names_unsettler(relocation.unsettled_by, relocation.agent, earlier)
+}
+
+internal spec fn names_unsettler(cause: MoveId?, agent: AgentId, moves: [Move]) -> Bool {
+  if cause is some(id) { id < moves.size and moves[id].unsettled.has(agent) }
+}
+
+internal fn chain_from(moves: [Move], first: MoveId) -> Chain {
+  require first < moves.size
+
+  var depths = Map<MoveId, Size>.of_pairs([(first, 0)]), deepest: Size = 0
+  for id in first + 1..moves.size {
+    cause = moves[id].prompted_by() else continue
+    depth = (depths.get(cause) else continue) + 1
+    depths[id] = depth
+    deepest = max(deepest, depth)
+  }
+
+  Chain { moves: depths.keys(), depth: deepest }
+}
+
+data Position { chain: Size, depth: Size }
+
+// Returns the chain of each move that nothing prompted.
+internal fn all_chains(moves: [Move]) -> List<Chain> {
+  claim result.sum(chain => chain.moves.size) == moves.size
+
+  var chains = List<Chain>(), positions = List<Position>()
+  for id, move in moves {
+    if move.prompted_by() is some(cause) {
+      position = Position { chain: positions[cause].chain, depth: positions[cause].depth + 1 }
+      edit chain = chains[position.chain]
+      chain.moves.push(id)
+      chain.depth = max(chain.depth, position.depth)
+      positions.push(position)
+    } else {
+      positions.push(Position { chain: chains.size, depth: 0 })
+      chains.push(Chain { moves: [id], depth: 0 })
+    }
+  }
+
+  chains
 }

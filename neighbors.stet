@@ -26,3 +26,5 @@ pub type Simulation<Agent: Owned> = simulation.Simulation<Agent>
 pub type Outcome = simulation.Outcome
 pub type Move = history.Move
 pub type Relocation = history.Relocation
+pub type MoveId = history.MoveId
+pub type Chain = history.Chain

@@ -1,7 +1,8 @@
 // Lets the discontented take turns, and records what they do.
 
 import random { Rng }
-import ./history { Move, Relocation }
+import ./history { Chain, Move, MoveId, Relocation }
+import ./places { PlaceId }
 import ./population { AgentId, Change, Population }
 import ./rules { Rules, Score }
 import ./town { Town }
@@ -13,8 +14,13 @@ pub type Simulation<Agent: Owned> {
   rng: Rng,
   // Those who have yet to take their turns in this round, with the next one last.
   waiting: List<AgentId>,
+  // For each agent, the latest move that unsettled it.
+  unsettled_by: List<MoveId?>,
   pub readonly moves: List<Move>,
 }
+  claim @unsettled_by.size == @town.scores.size
+  claim every agent, cause in @unsettled_by { history.names_unsettler(cause, agent, @moves) }
+  claim every id, move in @moves { history.is_explained(move, @moves[..id]) }
 
 pub fn Simulation.new(
   take population: Population<Agent>,
@@ -24,7 +30,9 @@ pub fn Simulation.new(
   claim identical(result.population(), old population) and identical(result.town.rules, old rules)
   claim result.moves.is_empty()
 
-  Simulation { town: Town(population, rules), rng: random.new(seed), waiting: [], moves: [] }
+  unsettled_by = List<MoveId?>.filled(population.homes.size, none)
+  town = Town(population, rules)
+  Simulation { town, rng: random.new(seed), waiting: [], unsettled_by, moves: [] }
 }
 
 // Who lives where now.
@@ -92,11 +100,22 @@ pub fn Simulation.step(edit self) -> Move? {
     unsettled,
   }
 
+  for agent in unsettled { @unsettled_by[agent] = @moves.size }
   @moves.push(move)
   move
 }
 
-data Standing { agent: AgentId, place: Size, score: Score }
+// Returns the chain that a move began. It takes time in proportion to the moves made since.
+pub fn Simulation.chain_from(self, move: MoveId) -> Chain {
+  require move < @moves.size
+
+  history.chain_from(@moves, move)
+}
+
+// Returns a chain for each move that no other prompted. Every move is in exactly one of them.
+pub fn Simulation.chains(self) -> List<Chain> { history.all_chains(@moves) }
+
+data Standing { agent: AgentId, place: PlaceId, score: Score }
 
 fn Simulation.standing(self, agent: AgentId) -> Standing {
   Standing { agent, place: @town.population.homes[agent], score: @town.scores[agent] }
@@ -110,6 +129,7 @@ fn Simulation.relocation(self, before: Standing) -> Relocation {
     to: after.place,
     score_before: before.score,
     score_after: after.score,
+    unsettled_by: @unsettled_by[before.agent],
   }
 }
 

@@ -5,7 +5,15 @@ import ./samples { row, wanting }
 test "a move is recorded with its scores, and those it unsettled" {
   var simulation = Simulation(row("x.oo.xx"), wanting(0.5), 1)
   move = try simulation.step()
-  expect move.mover == Relocation { agent: 0, from: 0, to: 4, score_before: 0.0, score_after: 0.5 }
+  expect move.mover == Relocation {
+    agent: 0,
+    from: 0,
+    to: 4,
+    score_before: 0.0,
+    score_after: 0.5,
+    unsettled_by: none,
+  }
+
   expect move.partner is none and move.unsettled.is_empty()
   expect simulation.moves == [move] and simulation.scores() == [0.5, 1.0, 0.5, 1.0, 1.0]
   expect simulation.step() is none
@@ -42,6 +50,14 @@ fn chase(agent: Char, around: Surroundings<Char>) -> Score {
 test "an endless chase is never called settled" {
   var simulation = Simulation(row("xo...."), Rules<Char> { score: chase, content_at: 1.0 }, 1)
   expect simulation.run(500) == :out_of_moves and simulation.moves.size == 500
+}
+
+test "each move in a chase is prompted by the one before" {
+  var simulation = Simulation(row("xo...."), Rules<Char> { score: chase, content_at: 1.0 }, 1)
+  _ = simulation.run(4)
+  expect simulation.moves.map(move => move.prompted_by()) == [none, 0, 1, 2]
+  expect simulation.chains() == [Chain { moves: [0, 1, 2, 3], depth: 3 }]
+  expect simulation.chain_from(2) == Chain { moves: [2, 3], depth: 1 }
 }
 
 fn town_of(seed: Int) -> Simulation<Char> {

@@ -100,8 +100,11 @@ fn random_model(seed: Int, content_at: Few, allows_moves: Bool, allows_trades: B
   Model { capacities, links, homes, taste: seed, content_at, allows_moves, allows_trades }
 }
 
-fn expect_recorded(relocation: Relocation, before: Model, after: Model) {
+// `states` has the model before each move so far, including this one.
+fn expect_recorded(relocation: Relocation, states: [Model], after: Model) {
   agent = relocation.agent
+  before = states[states.size - 1]
+  expect relocation.unsettled_by == states.find_last_where(state => state.is_content(agent))
   expect relocation.from == before.homes[agent] and relocation.to == after.homes[agent]
   expect relocation.score_before == before.score(agent)
   expect relocation.score_after == after.score(agent)
@@ -109,7 +112,7 @@ fn expect_recorded(relocation: Relocation, before: Model, after: Model) {
 
 // Takes a few steps in both the package and the model, and returns the moves.
 fn replay(take world: Model, seed: Int) -> List<Move> {
-  var model = world
+  var model = world, states = List<Model>()
   agents = List.filled_by(model.homes.size, agent => agent)
   rules = Rules<Int> {
     score: score(_, _, model.taste),
@@ -134,14 +137,34 @@ fn replay(take world: Model, seed: Int) -> List<Move> {
     move = step else break
     expect model.permits(move.change())
     after = model.after(move.change())
-    expect_recorded(move.mover, model, after)
-    if move.partner is some(partner) { expect_recorded(partner, model, after) }
+    states.push(model)
+    expect_recorded(move.mover, states, after)
+    if move.partner is some(partner) { expect_recorded(partner, states, after) }
     expect move.unsettled
       == agents.filter(agent => model.is_content(agent) and not after.is_content(agent))
     model = after
   }
 
+  expect_chains(simulation)
   simulation.moves
+}
+
+// Counts the promptings that lead from one move to another, if any do.
+fn distance(moves: [Move], from: Int, to: Int) -> Int? {
+  if from == to { 0 } else { (try distance(moves, from, try moves[to].prompted_by())) + 1 }
+}
+
+fn expect_chains(simulation: Simulation<Int>) {
+  moves = simulation.moves
+  ids = List.filled_by(moves.size, id => id)
+  for first in ids {
+    chain = simulation.chain_from(first)
+    expect chain.moves == ids.filter(id => distance(moves, first, id) is not none)
+    expect chain.depth == ids.filter_map(id => distance(moves, first, id)).max()
+  }
+
+  unprompted = ids.filter(id => moves[id].prompted_by() is none)
+  expect simulation.chains() == unprompted.map(id => simulation.chain_from(id))
 }
 
 test "every step agrees with the model" (
@@ -153,7 +176,7 @@ test "every step agrees with the model" (
   _ = replay(random_model(seed, content_at, allows_moves, allows_trades), seed)
 }
 
-test "the model's worlds have plenty of moves and trades" {
+test "the model's worlds have plenty of moves, trades and chains" {
   var moves = List<Move>()
   for seed in 0..300 {
     moves.extend(replay(random_model(seed, 2, true, true), seed))
@@ -162,4 +185,5 @@ test "the model's worlds have plenty of moves and trades" {
   expect moves.count(move => move.partner is none) > 100
   expect moves.count(move => move.partner is not none) > 100
   expect moves.count(move => not move.unsettled.is_empty()) > 100
+  expect moves.count(move => move.prompted_by() is not none) > 100
 }
