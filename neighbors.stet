@@ -3,6 +3,7 @@
 
 pub module
 
+import ./baseline
 import ./history
 import ./places
 import ./population
@@ -28,3 +29,9 @@ pub type Move = history.Move
 pub type Relocation = history.Relocation
 pub type MoveId = history.MoveId
 pub type Chain = history.Chain
+
+pub type Baseline = baseline.Baseline
+pub type ShuffleCount = baseline.ShuffleCount
+pub type Seats = population.Seats
+pub type Measurement = baseline.Measurement
+pub type Comparison = baseline.Comparison

@@ -4,6 +4,7 @@ part proofs/population
 
 import random { Rng }
 import ./places { PlaceId, Places }
+import ./seeds
 
 // Agents are numbered from 0, in the order that they were given.
 pub type AgentId = Size
@@ -72,9 +73,24 @@ pub fn Population.scattered(
     fail :too_few_seats(agents: agents.size, seats: places.seat_count)
   }
 
-  var rng = random.new(seed)
+  var rng = seeds.for_scattering(seed)
   homes = random_homes(places, agents.size, edit rng)
   Population(places, agents, homes)
+}
+
+// The seats that a shuffle may use. With `occupied`, each place keeps its present number of agents.
+pub type Seats = all | occupied
+
+// Returns the same agents in the same places, seated at random.
+internal fn Population.shuffled(self, seats: Seats, edit rng: Rng) -> Population<Agent> {
+  claim identical(result.places, @places) and identical(result.agents, @agents)
+
+  homes = match seats {
+    :all => random_homes(@places, @homes.size, edit rng)
+    :occupied => rng.sample(@homes, @homes.size).map(home => Int(home))
+  }
+
+  housed(@places, @agents, homes) catch e { panic("a shuffle gives each agent its own seat: {e}") }
 }
 
 fn housed<Agent: Owned>(

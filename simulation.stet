@@ -5,6 +5,7 @@ import ./history { Chain, Move, MoveId, Relocation }
 import ./places { PlaceId }
 import ./population { AgentId, Change, Population }
 import ./rules { Rules, Score }
+import ./seeds
 import ./town { Town }
 
 pub type Outcome = settled | out_of_moves
@@ -32,7 +33,7 @@ pub fn Simulation.new(
 
   unsettled_by = List<MoveId?>.filled(population.homes.size, none)
   town = Town(population, rules)
-  Simulation { town, rng: random.new(seed), waiting: [], unsettled_by, moves: [] }
+  Simulation { town, rng: seeds.for_turns(seed), waiting: [], unsettled_by, moves: [] }
 }
 
 // Who lives where now.
