@@ -4,6 +4,7 @@
 pub module
 
 import ./baseline
+import ./clustering
 import ./history
 import ./places
 import ./population
@@ -35,3 +36,6 @@ pub type ShuffleCount = baseline.ShuffleCount
 pub type Seats = population.Seats
 pub type Measurement = baseline.Measurement
 pub type Comparison = baseline.Comparison
+
+pub type Sorting = clustering.Sorting
+pub type Clustering = clustering.Clustering

@@ -1,7 +1,7 @@
 // Replays generated runs on a slow, plain model that uses nothing of the package's.
 
 import neighbors {
-  Change, Move, Places, Population, Relocation, Rules, Score, Simulation, Surroundings,
+  Change, Move, Places, Population, Relocation, Rules, Score, Simulation, Sorting, Surroundings,
 }
 import random
 
@@ -186,4 +186,39 @@ test "the model's worlds have plenty of moves, trades and chains" {
   expect moves.count(move => move.partner is not none) > 100
   expect moves.count(move => not move.unsettled.is_empty()) > 100
   expect moves.count(move => move.prompted_by() is not none) > 100
+}
+
+fn Model.are_neighbors(self, a: Int, b: Int) -> Bool {
+  (here, there) = (@homes[a], @homes[b])
+  a != b and (here == there or @links.has((here, there)) or @links.has((there, here)))
+}
+
+fn Model.sorting(self, groups: [Int]) -> Sorting {
+  agents = List.filled_by(@homes.size, agent => agent)
+  var neighbor_pairs = 0, like_pairs = 0, unmixed_agents = 0, labels = copy agents
+  for a in agents {
+    around = agents.filter(b => @are_neighbors(a, b))
+    if not around.is_empty() and around.all(b => groups[b] == groups[a]) { unmixed_agents += 1 }
+    for b in around.filter(b => b < a) {
+      neighbor_pairs += 1
+      if groups[a] != groups[b] { continue }
+      like_pairs += 1
+      labels = labels.map(label => if label == labels[a] { labels[b] } else { label })
+    }
+  }
+
+  Sorting {
+    neighbor_pairs,
+    like_pairs,
+    unmixed_agents,
+    cluster_count: Set.of(labels).size,
+    largest_cluster: agents.map(a => labels.count(label => label == a)).max() else 0,
+  }
+}
+
+test "the measures of sorting agree with the model" (seed: Int, more_groups: Few) {
+  model = random_model(seed, 0, true, true)
+  groups = List.filled_by(model.homes.size, agent => agent % (more_groups + 1))
+  population = Population(Places(model.capacities, model.links), groups, model.homes)
+  expect Sorting.of(population, group => group) == model.sorting(groups)
 }
