@@ -275,6 +275,13 @@ internal spec fn Population.is_near(self, place: PlaceId, other: PlaceId) -> Boo
   place == other or @places.links[other].has(place)
 }
 
+// Whether a change can be seen from a place.
+internal spec fn Population.is_reached(self, change: Change, place: PlaceId) -> Bool {
+  require @is_possible(change)
+
+  @is_near(place, @homes[change.agent]) or @is_near(place, change.to)
+}
+
 // Whether the change's agent, and its partner if it has one, are all that have moved.
 internal spec fn Population.leads_to(self, change: Change, after: Population<Agent>) -> Bool {
   require @is_possible(change)
@@ -356,26 +363,36 @@ fn with_added(agents: [AgentId], added: AgentId) -> List<AgentId> {
   all
 }
 
-// Returns the agents who are in either of two places or next to one, in rising order.
-internal fn Population.agents_near(self, first: PlaceId, second: PlaceId) -> List<AgentId> {
+// Returns two places and all that are linked to them. Some may be listed twice.
+internal fn Population.places_near(self, first: PlaceId, second: PlaceId) -> List<PlaceId> {
   proved require first < @occupants.size and second < @occupants.size
+  claim every place in result { place < @occupants.size }
+  claim every place: PlaceId {
+    result.has(place) == (@is_near(place, first) or @is_near(place, second))
+  }
+
+  [first, second].list() + @places.links[first] + @places.links[second]
+}
+
+// Returns the agents who are in any of some places, in rising order.
+internal fn Population.agents_in(self, area: [PlaceId]) -> List<AgentId> {
+  proved require every place in area { place < @occupants.size }
   claim every agent in result { agent < @homes.size }
   claim every agent, home in @homes {
-    if @is_near(home, first) or @is_near(home, second) { result.has(agent) }
+    if area.has(home) { result.has(agent) }
   }
 
-  area = [first, second].list() + @places.links[first] + @places.links[second]
-  var near = List<AgentId>()
+  var found = List<AgentId>()
   for at, place in area {
-    invariant every agent in near { agent < @homes.size }
+    invariant every agent in found { agent < @homes.size }
     invariant every agent, home in @homes {
-      if area[..at].has(home) { near.has(agent) }
+      if area[..at].has(home) { found.has(agent) }
     }
 
-    near.extend(@occupants[place])
+    found.extend(@occupants[place])
   }
 
-  near.sort()
-  near.dedup()
-  near
+  found.sort()
+  found.dedup()
+  found
 }

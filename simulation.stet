@@ -137,26 +137,28 @@ fn Simulation.relocation(self, before: Standing) -> Relocation {
 // In a round, each agent who was discontented at its start gets one turn, in a random order. Only a
 // whole round with no change shows that there's none to be had.
 fn Simulation.next_change(edit self) -> Change? {
-  claim identical(@town, old @town) and identical(@moves, old @moves)
+  claim identical(@population(), old @town.population) and identical(@town.rules, old @town.rules)
+  claim identical(@moves, old @moves)
   claim if result is some(change) {
     @town.rules.is_permitted(@population(), change)
   } else {
     @town.rules.permits_nothing(@population())
   }
 
-  if take_turns(@town, edit @waiting, edit @rng) is some(change) { return change }
+  if take_turns(edit @town, edit @waiting, edit @rng) is some(change) { return change }
 
   @waiting = @town.discontented.keys()
   @rng.shuffle(edit @waiting)
-  take_turns(@town, edit @waiting, edit @rng)
+  take_turns(edit @town, edit @waiting, edit @rng)
 }
 
 // Gives turns to those who are waiting, until one finds a change.
 fn take_turns<Agent: Owned>(
-  town: Town<Agent>,
+  edit town: Town<Agent>,
   edit waiting: List<AgentId>,
   edit rng: Rng,
 ) -> Change? {
+  claim identical(town.population, old town.population) and identical(town.rules, old town.rules)
   claim if result is some(change) {
     town.rules.is_permitted(town.population, change)
   } else {

@@ -1,6 +1,8 @@
 // A population under its rules, with the scores and vacancies kept up to date so that a permitted
 // change is quick to find.
 
+part proofs/town
+
 import random { Rng }
 import ./places { PlaceId }
 import ./population { AgentId, Change, Population }
@@ -12,6 +14,11 @@ internal type Town<Agent: Owned> {
   pub readonly scores: List<Score>,
   pub readonly discontented: Set<AgentId>,
   vacancies: Set<PlaceId>,
+  // A count of the changes so far. Each place has the time of the last change in it or next to it,
+  // and each agent the time when it was last found to have no options, or -1.
+  time: Int,
+  disturbed_at: List<Int>,
+  stuck_at: List<Int>,
 }
   // Nothing that's kept is ever out of date.
   claim @scores.size == @population.homes.size
@@ -21,6 +28,15 @@ internal type Town<Agent: Owned> {
   claim lists_the_discontented(@discontented, @scores, @rules.content_at)
   claim every place: PlaceId {
     @vacancies.has(place) == (place < @population.places.count() and @population.has_vacancy(place))
+  }
+  claim @disturbed_at.size == @population.places.count() and @stuck_at.size == @scores.size
+  claim every time in @stuck_at { time <= @time }
+  // What was refused stays refused, until something changes at one end of it.
+  claim every change: Change {
+    if @rules.is_permitted(@population, change) {
+      max(@disturbed_at[@population.homes[change.agent]], @disturbed_at[change.to])
+        > @stuck_at[change.agent]
+    }
   }
 
 spec fn lists_the_discontented(listed: Set<AgentId>, scores: [Score], content_at: Score) -> Bool {
@@ -43,13 +59,19 @@ internal fn Town.new(take population: Population<Agent>, take rules: Rules<Agent
     if population.has_vacancy(place) { vacancies.add(place) }
   }
 
-  Town { population, rules, scores, discontented, vacancies }
+  disturbed_at = List.filled(population.places.count(), 0)
+  stuck_at = List.filled(scores.size, -1)
+  Town { population, rules, scores, discontented, vacancies, time: 0, disturbed_at, stuck_at }
 }
 
-// Gives the same answer as the rules do, without scoring anyone's present place again.
+// Gives the same answer as the rules do, without working out again what's already known. Late in a
+// run, most turns go to agents who are stuck, and that saves much of their scoring.
 fn Town.permits(self, change: Change) -> Bool {
+  proved require change.agent < @scores.size and change.to < @disturbed_at.size
   claim result == @rules.is_permitted(@population, change)
 
+  home = @population.homes[change.agent]
+  if max(@disturbed_at[home], @disturbed_at[change.to]) <= @stuck_at[change.agent] { return false }
   if not @population.is_possible(change) { return false }
   partner = change.partner else return @rules.allows_moves and @wants(change)
   @rules.allows_trades and @wants(change) and @wants(@population.reversed(change, partner))
@@ -65,6 +87,7 @@ fn Town.wants(self, change: Change) -> Bool {
 
 // Returns every change that's permitted for an agent, once each.
 internal fn Town.options(self, agent: AgentId) -> List<Change> {
+  proved require agent < @scores.size
   claim every change in result {
     change.agent == agent and @rules.is_permitted(@population, change)
   }
@@ -93,20 +116,6 @@ internal fn Town.options(self, agent: AgentId) -> List<Change> {
   found
 }
 
-proof fn Town.is_a_candidate(self, change: Change) {
-  require @rules.is_permitted(@population, change)
-  claim any index in 0..@candidate_count() { @candidate(change.agent, index) == change }
-
-  if change.partner is some(partner) {
-    prove @discontented.has(partner)
-    prove @discontented.position(partner) is some(at)
-      and @candidate(change.agent, @move_count() + at) == change
-  } else {
-    prove @vacancies.has(change.to)
-    prove @vacancies.position(change.to) is some(at) and @candidate(change.agent, at) == change
-  }
-}
-
 // An agent's candidates are a move to each vacancy, and then a trade with each discontented agent.
 fn Town.candidate_count(self) -> Int {
   @move_count() + if @rules.allows_trades { @discontented.size } else { 0 }
@@ -125,7 +134,8 @@ fn Town.candidate(self, agent: AgentId, index: Int) -> Change {
 }
 
 // Picks one of an agent's permitted changes, each equally likely.
-internal fn Town.choose(self, agent: AgentId, edit rng: Rng) -> Change? {
+internal fn Town.choose(edit self, agent: AgentId, edit rng: Rng) -> Change? {
+  claim identical(@population, old @population) and identical(@rules, old @rules)
   claim if result is some(change) {
     @rules.is_permitted(@population, change)
   } else {
@@ -142,7 +152,9 @@ internal fn Town.choose(self, agent: AgentId, edit rng: Rng) -> Change? {
   }
 
   options = @options(agent)
-  if options.is_empty() { none } else { options[rng.below(options.size)] }
+  if not options.is_empty() { return options[rng.below(options.size)] }
+  @stuck_at[agent] = @time
+  none
 }
 
 internal spec fn Town.is_stuck(self, agent: AgentId) -> Bool {
@@ -179,7 +191,11 @@ internal fn Town.apply(edit self, change: Change) -> List<AgentId> {
   }
 
   // A score sees no further than the linked places, so nobody else's can have changed.
-  near = @population.agents_near(left, change.to)
+  area = @population.places_near(left, change.to)
+  @time += 1
+  stamp(edit @disturbed_at, area, @time)
+
+  near = @population.agents_in(area)
   var unsettled = List<AgentId>()
   for at, agent in near {
     invariant @scores.size == (old @scores).size
@@ -208,5 +224,25 @@ internal fn Town.apply(edit self, change: Change) -> List<AgentId> {
     }
   }
 
+  prove every other: Change {
+    if @rules.is_permitted(@population, other) {
+      area.has(@population.homes[other.agent])
+        or area.has(other.to)
+        or @rules.is_permitted(old @population, other)
+    }
+  } by {
+    far_change_was_permitted(@rules, old @population, change, @population, other)
+  }
+
   unsettled
+}
+
+fn stamp(edit times: List<Int>, area: [PlaceId], now: Int) {
+  proved require every place in area { place < times.size }
+  claim times.size == old times.size
+  claim every place, time in times {
+    time == if area.has(place) { now } else { (old times)[place] }
+  }
+
+  for place in area { times[place] = now }
 }

@@ -20,11 +20,20 @@ test "a move can unsettle those it joins" {
 
 test "each option is equally likely to be chosen" {
   // With this many vacancies, both the guesses and the full list get used.
-  town = Town(row("x..............x...x"), Rules { ..wanting(1.0), allows_trades: false })
+  var town = Town(row("x..............x...x"), Rules { ..wanting(1.0), allows_trades: false })
   var rng = random.new(1), counts = Map<PlaceId, Int>()
   for _ in 0..3000 { counts.increment((try town.choose(0, edit rng)).to) }
 
   // The standard deviation of a count is 26.
   expect counts.keys().sorted() == [14, 16, 18]
   expect counts.all((_, count) => 900 < count < 1100)
+}
+
+test "an agent that was stuck takes a place that opens far away" {
+  // The only vacancy is no use to the first x, until the lone o leaves for it.
+  var town = Town(row("xoo.ooxxoxx"), Rules { ..wanting(1.0), allows_trades: false })
+  var rng = random.new(1)
+  expect town.choose(0, edit rng) is none
+  _ = town.apply(Change { agent: 7, to: 3 })
+  expect town.choose(0, edit rng) == Change { agent: 0, to: 8 }
 }

@@ -53,15 +53,56 @@ proof fn far_agent_keeps_neighbors<Agent: Owned>(
 
   home = after.homes[agent]
   linked = before.places.links[home]
-  same_members(after.occupants[home], before.occupants[home])
-  prove every place in linked { after.occupants[place] == before.occupants[place] } by {
-    same_members(after.occupants[place], before.occupants[place])
-  }
-
+  far_place_keeps_occupants(before, change, after, home)
   flat_map_same(
     linked,
     place => all_but(after.occupants[place], agent),
     linked,
     place => all_but(before.occupants[place], agent),
+  )
+}
+
+proof fn far_place_keeps_occupants<Agent: Owned>(
+  before: Population<Agent>,
+  made: Change,
+  after: Population<Agent>,
+  place: PlaceId,
+) {
+  require before.is_possible(made) and before.leads_to(made, after)
+  require place < before.occupants.size and not before.is_reached(made, place)
+  claim after.occupants[place] == before.occupants[place]
+  claim every linked in before.places.links[place] {
+    after.occupants[linked] == before.occupants[linked]
+  }
+
+  same_members(after.occupants[place], before.occupants[place])
+  prove every linked in before.places.links[place] {
+    after.occupants[linked] == before.occupants[linked]
+  } by {
+    same_members(after.occupants[linked], before.occupants[linked])
+  }
+}
+
+internal proof fn far_change_looks_the_same<Agent: Owned>(
+  before: Population<Agent>,
+  made: Change,
+  after: Population<Agent>,
+  other: Change,
+) {
+  require before.is_possible(made) and before.leads_to(made, after) and after.is_possible(other)
+  require not before.is_reached(made, after.homes[other.agent])
+    and not before.is_reached(made, other.to)
+  claim before.is_possible(other) and before.homes[other.agent] == after.homes[other.agent]
+  claim before.sight(other.agent) == after.sight(other.agent)
+  claim before.expected_sight(other) == after.expected_sight(other)
+
+  far_agent_keeps_neighbors(before, made, after, other.agent)
+  far_place_keeps_occupants(before, made, after, other.to)
+  linked = before.places.links[other.to]
+  flat_map_same(
+    linked,
+    place => before.expected_at(other, place),
+    linked,
+    place => after.expected_at(other, place),
   )
 }

@@ -1,0 +1,39 @@
+// Lemmas that show that the search misses no permitted change.
+
+part of town
+
+proof fn Town.is_a_candidate(self, change: Change) {
+  require @rules.is_permitted(@population, change)
+  claim any index in 0..@candidate_count() { @candidate(change.agent, index) == change }
+
+  if change.partner is some(partner) {
+    prove @discontented.has(partner)
+    prove @discontented.position(partner) is some(at)
+      and @candidate(change.agent, @move_count() + at) == change
+  } else {
+    prove @vacancies.has(change.to)
+    prove @vacancies.position(change.to) is some(at) and @candidate(change.agent, at) == change
+  }
+}
+
+proof fn far_change_was_permitted<Agent: Owned>(
+  rules: Rules<Agent>,
+  before: Population<Agent>,
+  made: Change,
+  after: Population<Agent>,
+  other: Change,
+) {
+  require before.is_possible(made) and before.leads_to(made, after)
+  require rules.is_permitted(after, other)
+  claim before.is_reached(made, after.homes[other.agent])
+    or before.is_reached(made, other.to)
+    or rules.is_permitted(before, other)
+
+  if not before.is_reached(made, after.homes[other.agent])
+      and not before.is_reached(made, other.to) {
+    population.far_change_looks_the_same(before, made, after, other)
+    if other.partner is some(partner) {
+      population.far_change_looks_the_same(before, made, after, after.reversed(other, partner))
+    }
+  }
+}
