@@ -41,3 +41,8 @@ test "a grid links just the cells that touch" {
     expect grid.links[a] == touching
   }
 }
+
+test "an error says which place or link is at fault" {
+  expect "{PlacesError.negative_capacity(3)}" == "place 3 has a negative capacity"
+  expect "{PlacesError.bad_link(0, 9)}" == "the link from 0 to 9 names a place that doesn't exist"
+}

@@ -70,3 +70,8 @@ test "a mover gets the neighbors that it expected" {
   expect population.homes[change.agent] == change.to
   expect population.view(change.agent) == expected
 }
+
+test "an error says which agent or place is at fault" {
+  expect "{PlacementError.no_such_place(1, 9)}" == "agent 1 is in place 9, which doesn't exist"
+  expect "{PlacementError.too_few_seats(4, 3)}" == "there are 4 agents, but only 3 seats"
+}

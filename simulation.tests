@@ -76,3 +76,17 @@ test "only the seed decides a run, however it's split up or watched" (seed: Int)
 
   expect split.moves == whole.moves and other.moves != whole.moves
 }
+
+test "with no score that's enough, everyone takes any gain" {
+  var simulation = Simulation(row("oxx."), wanting(F64.infinity()), 1)
+  expect simulation.run(10) == :settled and simulation.moves.size > 0
+  expect simulation.discontented() == [0, 1, 2]
+}
+
+test "a settled population is still settled when it's rebuilt from its homes" (seed: Int) {
+  var simulation = town_of(seed)
+  expect simulation.run(10_000) == :settled
+  end = simulation.population()
+  rebuilt = Population(Places.grid(8, 8), end.agents.value, end.homes)
+  expect Simulation(rebuilt, wanting(0.5), 0).is_settled()
+}
