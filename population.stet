@@ -203,6 +203,16 @@ pub data Change { agent: AgentId, to: PlaceId, partner: AgentId? = none }
 
 // Whether there's room for a change, whatever anyone thinks of it.
 internal fn Population.is_possible(self, change: Change) -> Bool {
+  // Nothing that has room is overlooked, or a population could be called settled too soon.
+  claim if change.agent < @homes.size and change.to != @homes[change.agent] {
+    result
+      == if change.partner is some(other) {
+        change.to < @occupants.size and @occupants[change.to].has(other)
+      } else {
+        change.to < @occupants.size and @occupants[change.to].size < @places.capacities[change.to]
+      }
+  }
+
   Change { agent, to, partner } = change
   if agent >= @homes.size or to >= @places.count() or to == @homes[agent] { return false }
   if partner is some(other) {
