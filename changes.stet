@@ -145,6 +145,11 @@ internal fn Population.apply(edit self, change: Change) {
   @occupants[to] = with_added(@occupants[to], agent)
   @homes[agent] = to
 
+  // Stating this first keeps the search for the lemmas' conditions short.
+  prove every place, listed in @occupants {
+    every each in listed { each < @homes.size and @homes[each] == place }
+  }
+
   proof mover_gets_expected(old self, change, self)
   proof if partner is some(other) {
     mover_gets_expected(old self, (old self).reversed(change, other), self)

@@ -219,7 +219,6 @@ internal fn Population.agents_in(self, area: [PlaceId]) -> List<AgentId> {
 
   var found = List<AgentId>()
   for at, place in area {
-    invariant every agent in found { agent < @homes.size }
     invariant every agent, home in @homes {
       if area[..at].has(home) { found.has(agent) }
     }

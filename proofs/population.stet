@@ -6,8 +6,6 @@ proof fn same_members(a: [AgentId], b: [AgentId]) {
   require is_rising(a) and is_rising(b)
   require (every agent in a { b.has(agent) }) and every agent in b { a.has(agent) }
   claim a == b
-
-  same_members_sorted(a, b, (x, y) => x < y)
 }
 
 // This holds for a trade's partner too, since the reversed change leads to the same population.
@@ -52,14 +50,7 @@ proof fn far_agent_keeps_neighbors<Agent: Owned>(
   claim after.sight(agent) == before.sight(agent)
 
   home = after.homes[agent]
-  linked = before.places.links[home]
   far_place_keeps_occupants(before, change, after, home)
-  flat_map_same(
-    linked,
-    place => all_but(after.occupants[place], agent),
-    linked,
-    place => all_but(before.occupants[place], agent),
-  )
 }
 
 proof fn far_place_keeps_occupants<Agent: Owned>(

@@ -6,6 +6,7 @@ proof fn Town.is_a_candidate(self, change: Change) {
   require @rules.is_permitted(@population, change)
   claim any index in 0..@candidate_count() { @candidate(change.agent, index) == change }
 
+  // Its index comes from the position of the partner, or of the vacancy, in its set.
   if change.partner is some(partner) {
     prove @discontented.has(partner)
     prove @discontented.position(partner) is some(at)
