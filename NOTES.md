@@ -13,3 +13,14 @@
 5. The history tells what happened: replaying it gives the final placement, and a move is blamed only on the earlier move that unsettled its mover.
 6. The baseline has the same agents and places as the population, and favors no arrangement.
 7. The same inputs and seed give the same results.
+
+## Other rules
+- A trade whose two agents were unsettled by different moves belongs to the later one's chain, so each move is in exactly one whole chain. Each trader's own cause is still recorded.
+- A trade counts as one move, toward a run's limit and in a chain.
+- An agent that's unsettled during a round waits for the next, unless it still has a turn left in this one.
+- A place may have a capacity of 0. The capacities may add up to 2^56 at most.
+- Repeating a link, or linking a place to itself, changes nothing.
+- A score sees housemates first, and then each linked place by number. Within a place, agents come by number.
+- If nobody has a neighbor, there's no `like_share`. Shuffles in which that happens are left out of that one comparison.
+- One seed can be used for the scattering, the run and the baseline, and they stay independent.
+- Asking about an agent, a place or a move that doesn't exist panics, except that `permits` returns false.
