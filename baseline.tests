@@ -10,6 +10,12 @@ test "a comparison's statistics" {
   expect comparison.chance_as_high() == 3.0 / 9.0 and comparison.chance_as_low() == 8.0 / 9.0
 }
 
+test "a value below its shuffles has a negative z-score" {
+  comparison = Comparison { observed: 1.0, shuffled: [2.0, 4.0, 4.0, 4.0, 5.0, 5.0, 7.0, 9.0] }
+  expect comparison.z_score() == -2.0
+  expect comparison.chance_as_high() == 1.0 and comparison.chance_as_low() == 1.0 / 9.0
+}
+
 test "shuffles that never vary give no z-score" {
   comparison = Comparison { observed: 0.1, shuffled: List.filled(each(1, 3, 199), 0.1) }
   expect comparison.expected() == 0.1 and comparison.z_score() is none
@@ -30,6 +36,28 @@ test "every arrangement of the allowed seats is equally likely" {
   expect counts.all((_, count) => 320 < count < 480)
 }
 
+test "a place is drawn in proportion to the seats that a shuffle may use" {
+  // Of the 6 seats, 4 are in the first place. Of the 3 that are occupied, 1 is.
+  (seats, share) = each((Seats.all, 4.0 / 6.0), (Seats.occupied, 1.0 / 3.0))
+  agent = each(0..3)
+  population = Population<Int>(Places([4, 0, 2], []), [7, 8, 9], [0, 2, 2])
+  comparison = Baseline { shuffles: 3000, seats }.compare(
+    population,
+    shuffled => F64(Int(shuffled.homes[agent] == 0)),
+  )
+
+  // The standard deviation of the mean is under 0.009.
+  expect (comparison.expected() - share).abs() < 0.035
+}
+
+test "a measure of the user's is shuffled among just the seats that were asked for" {
+  (seats, homes) =
+    each((Seats.all, [0.0, 1.0, 2.0, 3.0].list()), (Seats.occupied, [0.0, 2.0, 3.0].list()))
+  comparison = Baseline { seats }.compare(row("x.ox"), shuffled => F64(shuffled.homes[0]))
+  expect comparison.shuffled.all(home => homes.has(home))
+  expect homes.all(home => comparison.shuffled.any(drawn => drawn == home))
+}
+
 test "a measure of the user's is compared with its shuffles" {
   comparison = Baseline { shuffles: 2000 }.compare(row("....x"), each => F64(each.homes[0]))
   expect comparison.observed == 4.0 and comparison.shuffled.size == 2000
@@ -44,4 +72,17 @@ test "a baseline repeats with its seed, and doesn't repeat a scattering with tha
   placements = baseline.map_shuffles(population, shuffled => shuffled.homes)
   expect placements == baseline.map_shuffles(population, shuffled => shuffled.homes)
   expect not placements.has(population.homes)
+}
+
+fn first_homes(baseline: Baseline) -> Comparison {
+  baseline.compare(row("xoxo..xo"), shuffled => F64(shuffled.homes[0]))
+}
+
+test "another seed gives other shuffles" (seed: Int, other: Int, seats: Seats) {
+  is_same = first_homes(Baseline { seed, seats }) == first_homes(Baseline { seed: other, seats })
+  expect is_same == (seed == other)
+}
+
+test "a baseline's defaults are those in the README" {
+  expect Baseline {} == Baseline { shuffles: 199, seed: 0, seats: :all }
 }

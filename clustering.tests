@@ -37,6 +37,21 @@ test "shuffles with no neighbors are left out of the share alone" {
   expect compared.cluster_count.shuffled.size == 199
 }
 
+test "neighbors who never meet in a shuffle have no share" {
+  compared = Clustering.of(row("xx" + ".".repeat(1000)), color => color, Baseline { shuffles: 3 })
+  expect compared.cluster_count.shuffled == [2.0, 2.0, 2.0] and compared.like_share is none
+}
+
+test "shuffling among the occupied seats keeps a gap that the other shuffles close" {
+  street = row("xx.x")
+  kept = Clustering.of(street, color => color, Baseline { seats: :occupied })
+  expect kept.cluster_count.expected() == 2.0 and kept.cluster_count.spread() == 0.0
+
+  // Half of the time, the vacancy is at one end.
+  free = Clustering.of(street, color => color, Baseline { seats: :all })
+  expect 1.35 < free.cluster_count.expected() < 1.65
+}
+
 test "a crowded place is measured without visiting each pair" {
   crowd = Population.scattered(Places([50_000], []), List.filled_by(50_000, index => index), 1)
   measured = Sorting.of(crowd, agent => agent % 2)
