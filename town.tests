@@ -29,6 +29,17 @@ test "each option is equally likely to be chosen" {
   expect counts.all((_, count) => 900 < count < 1100)
 }
 
+test "a trade is as likely to be chosen as a move" {
+  // The first x can move next to the last one, or trade with the o on that one's other side.
+  var town = Town(row("xoo.ox" + ".".repeat(40)), wanting(1.0))
+  var rng = random.new(1), counts = Map<PlaceId, Int>()
+  for _ in 0..2000 { counts.increment((try town.choose(0, edit rng)).to) }
+
+  // The standard deviation of a count is 22.
+  expect counts.keys().sorted() == [4, 6]
+  expect counts.all((_, count) => 910 < count < 1090)
+}
+
 test "an agent that was stuck takes a place that opens far away" {
   // The only vacancy is no use to the first x, until the lone o leaves for it.
   var town = Town(row("xoo.ooxxoxx"), Rules { ..wanting(1.0), allows_trades: false })
