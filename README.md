@@ -31,8 +31,8 @@ fn main() {
 }
 ```
 ```
-settled after 5 moves, in 5 chains
-0.61 alike, 0.30 at random
+settled after 12 moves, in 6 chains
+1.00 alike, 0.30 at random
 ```
 
 demo/main.stet is the classic checkerboard, and demo/expected.txt is what it prints.

@@ -1,55 +1,52 @@
 Before:
-  |##.# . ..#....#...#####.##  #  ..#..###... ##.#.|
-  |..####.. . ## .....######.#########.#.# . #...#.|
-  |....###.#.#. . ##...#.##.#.#.. #.#. #..####..##.|
-  |.## ## .....## .#...##.#####..#..###...#.#..##..|
-  |...##.#.#. ###...## ###.#.#......###..#..## .###|
-  |..#.....#.#.###. #  ...#.####  ###.## ..#....  .|
-  |#...##.#...#.#.###..#.#. #..  # #...#.#...#....#|
-  |### ####..#. ...#####.###.##..######..######...#|
-  |.#.# #..###.#.. .##.. ##..##........#.#.#....## |
-  |#..#....##.# ...##.#...####.##. #.##..###.#.##..|
-  |.####.#..#.############.#..#..# ##.# ....#.### #|
-  | ####.#.##.# .#.##...##......##. ..###### . ##..|
-  |... # #####.### . #..#.#.. .##.. .#.# ...#.#####|
-  |..#..#####.  ....#............##.##...  # .#..# |
-  |##.  #. .# .#. .## .##.##  . ### ##..#..#.# ##.#|
-  |.##..#. #..#.##.... ##...##.... ..... .###....##|
+  | ##.## #.. .........###.# #.# ..##  #######.##.#|
+  |.#.#.... .#....#.###.#.#  ## ####  #.#.##  ##...|
+  |.#.####.# ... ..# #.#.##..####.#... ...##.#.## .|
+  |# #.######.#..## ....##...#..####..###.####.....|
+  |##.###.....#####.##. #.. ###.....###.##.#.##.##.|
+  |.#....#..  .. # ...##..#...# ##.##. ##.......# #|
+  |. ###. ###....##.####.#.###..#. .#..#.#.# .# .##|
+  |.#..#.... . . .###. ...#...## ##..##.#...#.###.#|
+  |.# ##. #.##.....#..#. # # .#####... .##...# ..##|
+  |..#.... ####.....##.. .##.#.#.#...#.###.####.##.|
+  |#.###.#.#..##. ## ....#.#.#.. ..#.### #..##.  #.|
+  |## #.##...##.#.##.##..#...# .# .##.#..##.#...#.#|
+  |####.##.#..#.###....#....#.#... . ..## #.##.#.##|
+  |#.#...#.## ##.#....#.. .#..#.#...#.#####...#.#  |
+  |....#.... .##. .#..### .. ..##.  ##.####.#.#####|
+  |.  ########.#..#. ..#..... .# .### #.##.###.##..|
 
-Settled after 143 moves and trades:
-  |##### ............###########  ###  ###.........|
-  |..####.....  ......###### #############..##.....|
-  |...####.....#. .....###### #...# ####..####..## |
-  |... ###.....## .....## #####.....###...###..####|
-  |... #......###...## ##### #......###....... .## |
-  |........ ...###. ###   # ## ...###.# ... ....###|
-  |#...##. .....#.#### ###### .. ###... .....#....#|
-  |### ###... . ...############...#... ..######...#|
-  |## ###..###. ...############........ .##### .###|
-  |#### ...## #....#### ######....... ...##### ### |
-  | ####....################..... ........ ## #####|
-  |#######.## ########..##......  ....###  # .#### |
-  |...## #####.##...  ............. .#.# .....#####|
-  |.. .######.. .................##.##........## ##|
-  |##. ###### .........##..###...##.##.....#.. ####|
-  |###. #  # ... ..... ##..###....#..... .###... ##|
+Settled after 137 moves and trades:
+  | ## ## #..........  ### # # ### ##..##########..|
+  | # #### #........### ###..## #####.# # ### ##...|
+  |## #######......#.#.####..#######..##  #### ....|
+  |# ########....###....##...#  ####..### ####.....|
+  |######.......###  ...#....###    ### ##.#....##.|
+  | ### .... ....###..##......#### ##..##.......###|
+  |..## .  . ....#######....... ###....#...... ####|
+  |...##..........####....#...#####.....#.....### #|
+  |...##. ..##.....##  ..###..#####....###...#  ###|
+  |..# ...  ###....###....##...# #.....###..### ###|
+  |#####. ... ##..## ........... .....####..##. ###|
+  |#### ##...#######.  ...............#####. ...# #|
+  |####.##... #####........... .....  #####. ..# ##|
+  |#.#..... ######..................########..#####|
+  |....#...# ###  . ...##.......... ###############|
+  |...######## #.......##..........## ############ |
 
                         observed   at random
-Share of pairs alike        0.77   0.50 ± 0.01
-Only like neighbors          238   11 ± 4
-Clusters                      12   29 ± 4
-Largest cluster              232   269 ± 47
+Share of pairs alike        0.78   0.50 ± 0.01
+Only like neighbors          262   11 ± 4
+Clusters                       8   29 ± 4
+Largest cluster              328   269 ± 47
 
 The longest chain:
-  36: agents 272 and 295 traded places, which unsettled [109, 450]
-  93: agents 627 and 450 traded places because of move 36, which unsettled [452]
-  106: agent 109 moved to place 752 because of move 36, which unsettled [125]
-  120: agent 452 moved to place 680 because of move 93, which unsettled [511]
-  121: agent 125 moved to place 460 because of move 106, which unsettled [479]
-  128: agent 479 moved to place 269 because of move 121, which unsettled [279, 319]
-  132: agents 160 and 279 traded places because of move 128, which unsettled [119]
-  135: agent 511 moved to place 731 because of move 120
-  138: agent 319 moved to place 436 because of move 128
-  139: agent 119 moved to place 6 because of move 132, which unsettled [31]
-  141: agent 319 moved to place 461 because of move 128
-  142: agent 31 moved to place 663 because of move 139
+  79: agent 473 moved to place 253, which unsettled [399, 503]
+  93: agent 399 moved to place 558 because of move 79, which unsettled [75]
+  120: agent 75 moved to place 555 because of move 93, which unsettled [9]
+  127: agent 9 moved to place 35 because of move 120, which unsettled [185]
+  132: agent 185 moved to place 607 because of move 127, which unsettled [543]
+  133: agent 543 moved to place 34 because of move 132, which unsettled [587]
+  134: agent 587 moved to place 435 because of move 133
+  135: agent 587 moved to place 391 because of move 133, which unsettled [46]
+  136: agent 46 moved to place 670 because of move 135
