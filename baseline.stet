@@ -15,22 +15,40 @@ pub data Comparison { observed: Measurement, shuffled: List<Measurement> }
 
 // The mean over the shuffles.
 pub fn Comparison.expected(self) -> F64 {
-  // Measuring from the first value keeps the mean exact when they're all the same.
-  first = @shuffled[0]
-  first + math.sum_of(@shuffled, value => F64(value) - first) / F64(@shuffled.size)
+  moments = @moments()
+  moments.mean * moments.unit
 }
 
 // The standard deviation over the shuffles.
 pub fn Comparison.spread(self) -> F64 {
-  mean = @expected()
-  (math.sum_of(@shuffled, value => (value - mean).powi(2)) / F64(@shuffled.size)).sqrt()
+  moments = @moments()
+  moments.spread * moments.unit
 }
 
 // How many standard deviations the observed value is above the expected one. It's none if every
 // shuffle gave the same value.
 pub fn Comparison.z_score(self) -> F64? {
-  spread = @spread()
-  if spread == 0.0 { none } else { (@observed - @expected()) / spread }
+  Moments { unit, mean, spread } = @moments()
+  if spread == 0.0 { none } else { (@observed / unit - mean) / spread }
+}
+
+// The mean and the spread, in a unit near the largest shuffled value. Without it, the squares of a
+// tiny measure such as a likelihood would round to 0, and those of a huge one would overflow.
+data Moments { unit: F64, mean: F64, spread: F64 }
+
+fn Comparison.moments(self) -> Moments {
+  var largest = 0.0
+  for value in @shuffled { largest = max(largest, value.abs()) }
+
+  // Keeping just the exponent gives a power of two, so dividing by it adds no rounding error.
+  unit = F64.from_bits(max(largest.bits() >> 52, 1) << 52)
+  count = F64(@shuffled.size)
+
+  // Measuring from the first value keeps the mean exact when they're all the same.
+  first = @shuffled[0] / unit
+  mean = first + math.sum_of(@shuffled, value => value / unit - first) / count
+  variance = math.sum_of(@shuffled, value => (value / unit - mean).powi(2)) / count
+  Moments { unit, mean, spread: variance.sqrt() }
 }
 
 // Estimates the chance that random placement gives a value at least as high as the observed one.

@@ -16,6 +16,27 @@ test "a value below its shuffles has a negative z-score" {
   expect comparison.chance_as_high() == 1.0 and comparison.chance_as_low() == 1.0 / 9.0
 }
 
+test "the statistics don't depend on a measure's unit" {
+  unit = F64(2.0).pow(each(-1070.0, -700.0, -1.0, 700.0, 1020.0))
+  shuffled =
+    [-9.0, -7.0, -7.0, -7.0, -6.0, -6.0, -4.0, -2.0].map(value => Measurement(value * unit))
+  comparison = Comparison { observed: 14.0 * unit, shuffled }
+  expect comparison.expected() == -6.0 * unit and comparison.spread() == 2.0 * unit
+  expect comparison.z_score() == 10.0
+}
+
+test "the largest measurements have a mean and a spread" {
+  comparison = Comparison { observed: 0.0, shuffled: [F64.max_value(), -F64.max_value()] }
+  expect comparison.expected() == 0.0 and comparison.spread() == F64.max_value()
+  expect comparison.z_score() == 0.0
+}
+
+test "there's a z-score whenever the shuffles vary" (comparison: Comparison) {
+  varies = comparison.shuffled.any(value => value != comparison.shuffled[0])
+  expect (comparison.z_score() is not none) == varies
+  expect comparison.expected().is_finite() and comparison.spread().is_finite()
+}
+
 test "shuffles that never vary give no z-score" {
   comparison = Comparison { observed: 0.1, shuffled: List.filled(each(1, 3, 199), 0.1) }
   expect comparison.expected() == 0.1 and comparison.z_score() is none
