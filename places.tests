@@ -13,6 +13,14 @@ test "a bad map is refused" {
   expect Places.grid(1 << 40, 1 << 40) fails :too_large
 }
 
+test "the capacities may add up to the limit" {
+  expect Places([(1 << 56) - 1, 1], []).seat_count == 1 << 56
+}
+
+test "a grid has single seats, diagonals and edges by default" {
+  expect Places.grid(3, 3) == Places.grid(3, 3, capacity: 1, diagonals: true, wraps: false)
+}
+
 test "a single row that wraps is a ring" {
   expect Places.grid(4, 1, wraps: true).links == [[1, 3], [0, 2], [1, 3], [0, 2]]
 }

@@ -45,3 +45,23 @@ test "a score sees the place, the housemates and those next door" {
   expect rules.score_after(population, Change { agent: 4, to: 1 }) == 113024.0
   expect rules.score_after(population, Change { agent: 3, to: 1, partner: 0 }) == 130125.0
 }
+
+// It's -1 if there's no share.
+fn odd_share(_agent: Int, around: Surroundings<Int>) -> Score {
+  around.share(other => other % 2 == 1) else -1.0
+}
+
+test "a share counts housemates and those next door alike, and is none if there are neither" {
+  population = Population<Int>(Places([3, 2, 1], [(0, 1)]), [0, 1, 3, 5, 6, 7], [0, 0, 0, 1, 1, 2])
+  rules = Rules<Int> { score: odd_share, content_at: 0.0 }
+  expect rules.score_of(population, 0) == 0.75 and rules.score_of(population, 5) == -1.0
+}
+
+fn head_count(_agent: Int, around: Surroundings<Int>) -> Score {
+  F64(around.housemates().size * 1000 + around.next_door().size)
+}
+
+test "a score sees all of a crowd" {
+  crowd = Population.scattered(Places([400, 400], [(0, 1)]), List.filled(800, 0), 1)
+  expect Rules<Int> { score: head_count, content_at: 0.0 }.score_of(crowd, 0) == 399_400.0
+}

@@ -1,0 +1,54 @@
+// A caller's mistake has to stop the program, and not give an answer that looks right.
+
+import neighbors { Baseline, Change, Places, Population, Rules, Score, Simulation, Surroundings }
+import sim
+import tasks
+
+fn constant(_agent: Int, _around: Surroundings<Int>, value: F64) -> Score { value }
+
+fn scoring(value: F64) -> Rules<Int> {
+  Rules<Int> { score: constant(_, _, value), content_at: 1.0 }
+}
+
+// There's one agent, two places and no moves.
+fn alone() -> Population<Int> { Population<Int>(Places([1, 1], []), [7], [0]) }
+
+type Question = score_of | neighbors | has_vacancy | chain_from
+
+fn ask(question: Question) {
+  match question {
+    :score_of => _ = scoring(0.0).score_of(alone(), 1)
+    :neighbors => _ = alone().neighbors(1)
+    :has_vacancy => _ = alone().has_vacancy(2)
+    :chain_from => _ = Simulation(alone(), scoring(0.0), 1).chain_from(0)
+  }
+}
+
+test "asking about an agent, a place or a move that doesn't exist panics" {
+  sim.allow_panics(1)
+  question = each(Question.all)
+  expect tasks.isolated(() => ask(question)) fails tasks.StopReport { .. }
+}
+
+test "a change that names an agent or a place that doesn't exist isn't permitted" {
+  change = each(
+    Change { agent: 1, to: 1 },
+    Change { agent: 0, to: 2 },
+    Change { agent: 0, to: 1, partner: 1 },
+  )
+  expect not scoring(0.0).permits(alone(), change)
+}
+
+test "a score may be infinite, but NaN panics" {
+  sim.allow_panics(1)
+  expect scoring(-F64.infinity()).score_of(alone(), 0) == -F64.infinity()
+  expect tasks.isolated(() => scoring(0.0 / 0.0).score_of(alone(), 0)) fails tasks.StopReport { .. }
+}
+
+test "a measurement that isn't finite panics" {
+  sim.allow_panics(1)
+  value = each(F64.infinity(), 0.0 / 0.0)
+  expect tasks.isolated(() => Baseline {}.compare(alone(), _ => value)) fails tasks.StopReport {
+    ..,
+  }
+}
