@@ -1,6 +1,7 @@
 // Who gets to move when, as a user sees it in the record.
 
 import neighbors { AgentId, Baseline, Places, Population, Rules, Score, Simulation, Surroundings }
+import random
 
 // Everyone starts at the foot of a ladder that has room for them all on each rung.
 const top = 499
@@ -78,20 +79,21 @@ test "an agent that's unsettled during a round keeps a turn that it had left" {
   expect 720 < moved_third < 880
 }
 
-test "the scattering, the run and the baseline are independent under one seed" {
+test "one seed gives independent draws to the user, the scattering, the run and the baseline" {
   start = ladder([:climber, :climber])
   pair = Places([1, 1], [])
   seated = Population<Int>(pair, [7], [0])
-  var counts = Map<(Int, Int, Bool), Int>()
-  for seed in 0..1600 {
+  var counts = Map<(Int, Int, Int, Bool), Int>()
+  for seed in 0..3200 {
     // Each of these is a choice between two, and the first draw from its stream.
+    var own = random.new(seed)
     home = Population<Int>.scattered(pair, [7], seed).homes[0]
     first_mover = movers(climb(start, seed, 1))[0]
     shuffle = Baseline { shuffles: 1, seed }.compare(seated, shuffled => F64(shuffled.homes[0]))
-    counts.increment((home, first_mover, shuffle.shuffled[0] == 0.0))
+    counts.increment((own.below(2), home, first_mover, shuffle.shuffled[0] == 0.0))
   }
 
-  // The standard deviation of a count is 13.
-  expect counts.size == 8
+  // The standard deviation of a count is 14.
+  expect counts.size == 16
   expect counts.all((_, count) => 150 < count < 250)
 }
