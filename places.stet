@@ -30,11 +30,24 @@ pub type Places {
       other < @links.size and other != place and @links[other].has(place)
     }
   }
+  claim every linked in @links { is_rising(linked) }
+
+internal spec fn is_rising(ids: [Size]) -> Bool {
+  every j in 0..ids.size {
+    every i in 0..j { ids[i] < ids[j] }
+  }
+}
 
 // Makes a place for each capacity. A link runs both ways. Repeating a link, or linking a place to
 // itself, changes nothing.
 pub fn Places.new(capacities: [Int], links: [(Int, Int)]) -> Places fails PlacesError {
-  claim if succeeds { result.capacities == capacities }
+  claim succeeds
+    == ((every capacity in capacities { capacity >= 0 })
+      and capacities.sum() <= 1 << 56
+      and every (a, b) in links { 0 <= a < capacities.size and 0 <= b < capacities.size })
+  claim if succeeds {
+    result.capacities == capacities and has_just(result.links, links)
+  }
 
   var sizes = List<Size>(), seat_count: Size = 0
   for place, capacity in capacities {
@@ -51,9 +64,20 @@ pub fn Places.new(capacities: [Int], links: [(Int, Int)]) -> Places fails Places
   Places { capacities: sizes, links: links_by_place(sizes.size, links), seat_count }
 }
 
+// Whether the places that are linked are just the pairs that were given, in either order.
+spec fn has_just(by_place: [List<PlaceId>], given: [(Int, Int)]) -> Bool {
+  every place, linked in by_place {
+    every other: PlaceId {
+      linked.has(other)
+        == (other != place and (given.has((place, other)) or given.has((other, place))))
+    }
+  }
+}
+
 fn links_by_place(count: Size, links: [(Int, Int)]) -> List<List<PlaceId>> {
   proved require every (a, b) in links { 0 <= a < count and 0 <= b < count }
-  claim result.size == count
+  claim result.size == count and has_just(result, links)
+  claim every linked in result { is_rising(linked) }
   claim every place, linked in result {
     every other in linked {
       other < count and other != place and result[other].has(place)
@@ -61,7 +85,9 @@ fn links_by_place(count: Size, links: [(Int, Int)]) -> List<List<PlaceId>> {
   }
 
   var by_place = List.filled(count, List<PlaceId>())
-  for (a, b) in links {
+  for at, (a, b) in links {
+    invariant by_place.size == count and has_just(by_place, links[..at])
+
     if a == b { continue }
     by_place[a].push(b)
     by_place[b].push(a)
@@ -73,6 +99,7 @@ fn links_by_place(count: Size, links: [(Int, Int)]) -> List<List<PlaceId>> {
 fn in_order_once_each(places: [PlaceId]) -> List<PlaceId> {
   claim every place in places { result.has(place) }
   claim every place in result { places.has(place) }
+  claim is_rising(result)
 
   var sorted = places.sorted()
   sorted.dedup()

@@ -3,7 +3,7 @@
 part changes, proofs/population
 
 import random { Rng }
-import ./places { PlaceId, Places }
+import ./places { PlaceId, Places, is_rising }
 import ./seeds
 
 // Agents are numbered from 0, in the order that they were given.
@@ -45,12 +45,6 @@ pub type Population<Agent: Owned> {
   claim every listed in @occupants { is_rising(listed) }
   // No place is over its capacity.
   claim every place, listed in @occupants { listed.size <= @places.capacities[place] }
-
-spec fn is_rising(agents: [AgentId]) -> Bool {
-  every j in 0..agents.size {
-    every i in 0..j { agents[i] < agents[j] }
-  }
-}
 
 // Puts each agent in the place that `homes` gives for it.
 pub fn Population.new(
