@@ -46,13 +46,26 @@ pub type Population<Agent: Owned> {
   // No place is over its capacity.
   claim every place, listed in @occupants { listed.size <= @places.capacities[place] }
 
+spec fn Population.is_made_of(self, places: Places, agents: [Agent]) -> Bool {
+  identical(@places.value, places) and identical(@agents.value, agents)
+}
+
+// Whether some homes all exist, and none is named more often than it has seats.
+spec fn fits(places: Places, homes: [Int]) -> Bool {
+  (every home in homes { 0 <= home < places.capacities.size })
+    and every place, capacity in places.capacities { homes.count_of(place) <= capacity }
+}
+
 // Puts each agent in the place that `homes` gives for it.
 pub fn Population.new(
   take places: Places,
   take agents: List<Agent>,
   homes: [Int],
 ) -> Population<Agent> fails PlacementError {
-  claim if succeeds { result.homes == homes }
+  claim succeeds == (homes.size == old agents.size and fits(old places, homes))
+  claim if succeeds {
+    result.is_made_of(old places, old agents) and result.homes == homes
+  }
 
   housed(Frozen.of(places), Frozen.of(agents), homes)
 }
@@ -63,6 +76,8 @@ pub fn Population.scattered(
   take agents: List<Agent>,
   seed: Int,
 ) -> Population<Agent> fails PlacementError {
+  claim if succeeds { result.is_made_of(old places, old agents) }
+
   if agents.size > places.seat_count {
     fail :too_few_seats(agents: agents.size, seats: places.seat_count)
   }
@@ -92,7 +107,10 @@ fn housed<Agent: Owned>(
   take agents: Frozen<List<Agent>>,
   homes: [Int],
 ) -> Population<Agent> fails PlacementError {
-  claim if succeeds { result.homes == homes }
+  claim succeeds == (homes.size == old agents.size and fits(old places, homes))
+  claim if succeeds {
+    result.is_made_of(old places, old agents) and result.homes == homes
+  }
 
   if homes.size != agents.size {
     fail :not_one_home_each(agents: agents.size, homes: homes.size)
@@ -100,6 +118,8 @@ fn housed<Agent: Owned>(
 
   var checked = List<PlaceId>(), occupants = List.filled(places.count(), List<AgentId>())
   for agent, place in homes {
+    invariant every each, listed in occupants { listed.size == homes[..agent].count_of(each) }
+
     if not 0 <= place < places.count() { fail :no_such_place(agent, place) }
     if occupants[place].size == places.capacities[place] { fail :over_capacity(place) }
     occupants[place].push(agent)
@@ -141,6 +161,11 @@ pub fn Population.has_vacancy(self, place: PlaceId) -> Bool {
 // Returns the others in an agent's place, and then those in each linked place in turn.
 pub fn Population.neighbors(self, agent: AgentId) -> List<AgentId> {
   require agent < @homes.size
+  claim result == @sight(agent).neighbors
+  claim every other: AgentId {
+    result.has(other)
+      == (other != agent and other < @homes.size and @is_near(@homes[other], @homes[agent]))
+  }
 
   @view(agent).neighbors
 }
