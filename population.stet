@@ -76,6 +76,7 @@ pub fn Population.scattered(
   take agents: List<Agent>,
   seed: Int,
 ) -> Population<Agent> fails PlacementError {
+  claim succeeds == (old agents.size <= old places.seat_count)
   claim if succeeds { result.is_made_of(old places, old agents) }
 
   if agents.size > places.seat_count {
@@ -132,25 +133,57 @@ fn housed<Agent: Owned>(
 // Draws different seats at random, and returns their places.
 fn random_homes(places: Places, count: Size, edit rng: Rng) -> List<Int> {
   require count <= places.seat_count
+  claim result.size == count and fits(places, result)
 
   var seats_through = List<Int>(), total = 0
-  for capacity in places.capacities {
+  for place, capacity in places.capacities {
+    invariant seats_through.size == place and total == places.capacities[..place].sum()
+    invariant every each, through in seats_through {
+      through == places.capacities[..each + 1].sum()
+    }
+
     total += capacity
     seats_through.push(total)
   }
 
-  // This is a Fisher-Yates shuffle that stores only the seats it has displaced, so a huge capacity
-  // costs no memory.
-  var displaced = Map<Int, Int>(), homes = List<Int>()
-  for next in 0..count {
-    drawn = next + rng.below(places.seat_count - next)
-    seat = displaced.get(drawn) else drawn
-    displaced[drawn] = displaced.get(next) else next
-    homes.push(seats_through.partition_point(through => through <= seat))
+  seats = random_seats(places.seat_count, count, edit rng)
+  homes = seats.map(seat => seats_through.partition_point(through => through <= seat))
+  prove every at, home in homes { is_seat_of(places.capacities, home, seats[at]) }
+  prove every place, capacity in places.capacities { homes.count_of(place) <= capacity } by {
+    own_seats_fit(places.capacities, seats, homes, place)
   }
 
   homes
 }
+
+// This is a Fisher-Yates shuffle that stores only the seats it has displaced, so a huge capacity
+// costs no memory.
+fn random_seats(seat_count: Size, count: Size, edit rng: Rng) -> List<Int> {
+  proved require count <= seat_count
+  claim result.size == count and result.all_distinct(seat => seat)
+  claim every seat in result { 0 <= seat < seat_count }
+
+  var displaced = Map<Int, Int>(), seats = List<Int>()
+  for next in 0..count {
+    invariant seats.size == next and seats.all_distinct(seat => seat)
+    invariant every seat in seats { 0 <= seat < seat_count }
+    invariant every i in next..seat_count {
+      0 <= seat_at(displaced, i) < seat_count and not seats.has(seat_at(displaced, i))
+    }
+
+    invariant every j in next..seat_count {
+      every i in next..j { seat_at(displaced, i) != seat_at(displaced, j) }
+    }
+
+    drawn = next + rng.below(seat_count - next)
+    seats.push(seat_at(displaced, drawn))
+    displaced[drawn] = seat_at(displaced, next)
+  }
+
+  seats
+}
+
+fn seat_at(displaced: Map<Int, Int>, position: Int) -> Int { displaced.get(position) else position }
 
 pub fn Population.has_vacancy(self, place: PlaceId) -> Bool {
   require place < @places.count()

@@ -1,6 +1,26 @@
-// Lemmas about what a change does to each agent's neighbors.
+// Lemmas about random seats, and about what a change does to each agent's neighbors.
 
 part of population
+
+// Seats are numbered from 0, place by place.
+spec fn is_seat_of(capacities: [Size], place: Int, seat: Int) -> Bool {
+  0 <= place < capacities.size and capacities[..place].sum() <= seat < capacities[..place + 1].sum()
+}
+
+proof fn own_seats_fit(capacities: [Size], seats: [Int], homes: [Int], place: Int) {
+  require 0 <= place < capacities.size and seats.size == homes.size
+  require seats.all_distinct(seat => seat)
+  require every at, home in homes { is_seat_of(capacities, home, seats[at]) }
+  claim homes.count_of(place) <= capacities[place]
+
+  first = capacities[..place].sum()
+  prove capacities[..place + 1].sum() == first + capacities[place]
+  residents = range_list(0, homes.size).filter(at => homes[at] == place)
+  prove residents.size == homes.count_of(place)
+  prove every at in residents { 0 <= at < seats.size and homes[at] == place }
+  prove residents.all_distinct(at => at)
+  pigeonhole_in_range(residents, at => seats.get(at) else 0, first, first + capacities[place])
+}
 
 proof fn same_members(a: [AgentId], b: [AgentId]) {
   require is_rising(a) and is_rising(b)
