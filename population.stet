@@ -230,6 +230,18 @@ internal fn Population.view(self, agent: AgentId) -> View {
 internal spec fn Population.sight(self, agent: AgentId) -> Sight {
   require agent < @homes.size
 
+  // The housemates are just the others in the same place, and the rest are those in linked places.
+  claim 0 <= result.housemate_count <= result.neighbors.size
+  claim every other: AgentId {
+    result.neighbors[..result.housemate_count].has(other)
+      == (other != agent and @homes.get(other) == @homes[agent])
+  }
+
+  claim every other: AgentId {
+    result.neighbors[result.housemate_count..].has(other)
+      == (@homes.get(other) is some(home) and @places.links[@homes[agent]].has(home))
+  }
+
   home = @homes[agent]
   housemates = all_but(@occupants[home], agent)
   next_door = @places.links[home].flat_map(place => all_but(@occupants[place], agent))

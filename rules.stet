@@ -53,6 +53,9 @@ internal fn Rules.score_after(self, population: Population<Agent>, change: Chang
 }
 
 fn Rules.judge(self, agents: [Agent], agent: AgentId, view: View) -> Score {
+  proved require view.housemate_count <= view.neighbors.size
+  claim identical(some(result), @score_for(agents, agent, view.sight()))
+
   neighbors: List<read Agent> = view.neighbors.map(neighbor => agents[neighbor])
   around = Surroundings { place: view.place, neighbors, housemate_count: view.housemate_count }
   @score(agents[agent], around)
@@ -119,13 +122,28 @@ internal spec fn Rules.expected_score(
   @score_for(population.agents, change.agent, population.expected_sight(change))
 }
 
-spec fn Rules.score_for(self, agents: Frozen<List<Agent>>, agent: AgentId, sight: Sight) -> Score? {
+// This mustn't call `judge`, or a slip in what that hands to the user's function would change both.
+spec fn Rules.score_for(self, agents: [Agent], agent: AgentId, sight: Sight) -> Score? {
   opaque
-  Sight { place, housemate_count, neighbors } = sight
-  if not 0 <= housemate_count <= neighbors.size <= 1 << 48 { return none }
-  @judge_or_none(agents, agent, View { place, housemate_count, neighbors })
+  if agent >= agents.size or not is_in_range(agents, sight) { return none }
+  @ask(agents[agent], surroundings_of(agents, sight))
 }
 
-fn Rules.judge_or_none(self, agents: [Agent], agent: AgentId, view: View) -> Score? {
-  @judge(agents, agent, view)
+spec fn is_in_range<Agent: Owned>(agents: [Agent], sight: Sight) -> Bool {
+  0 <= sight.housemate_count <= sight.neighbors.size <= 1 << 48
+    and every neighbor in sight.neighbors { neighbor < agents.size }
 }
+
+spec fn surroundings_of<Agent: Owned>(agents: [Agent], sight: Sight) -> Surroundings<Agent> {
+  require is_in_range(agents, sight)
+
+  spec seen = sight.neighbors.map(neighbor => agents[neighbor])
+  claim identical(result.housemates(), seen[..sight.housemate_count])
+  claim identical(result.next_door(), seen[sight.housemate_count..])
+
+  Sight { place, housemate_count, neighbors } = sight
+  Surroundings { place, housemate_count, neighbors: neighbors.map(neighbor => agents[neighbor]) }
+}
+
+// Only claims call this. To them, its result is none if the user's function doesn't return.
+fn Rules.ask(self, agent: Agent, around: Surroundings<Agent>) -> Score? { @score(agent, around) }
