@@ -1,8 +1,8 @@
 // The record of a run.
 
-import ./places { PlaceId }
-import ./population { AgentId, Change }
-import ./rules { Score }
+import ./places { PlaceId, is_rising }
+import ./population { AgentId, Change, Population }
+import ./rules { Rules, Score }
 
 // Moves are numbered from 0, in the order that they were made.
 pub type MoveId = Size
@@ -45,6 +45,56 @@ pub data Chain {
   moves: List<MoveId>,
   // The longest line of promptings. It's 0 if the first move prompted nothing.
   depth: Size,
+}
+
+// Whether a move is a full and true account of what changed between two populations.
+internal spec fn is_record_of<Agent: Owned>(
+  move: Move,
+  rules: Rules<Agent>,
+  before: Population<Agent>,
+  after: Population<Agent>,
+) -> Bool {
+  rules.is_permitted(before, move.change())
+    and before.leads_to(move.change(), after)
+    and is_gain(move.mover, rules, before, after)
+    and (if move.partner is some(partner) { is_gain(partner, rules, before, after) })
+    and is_rising(move.unsettled)
+    and every agent: AgentId {
+      move.unsettled.has(agent)
+        == (rules.is_content(before, agent) and not rules.is_content(after, agent))
+    }
+}
+
+// Whether a relocation has its agent's real places and scores, and those are a discontented agent's
+// gain.
+spec fn is_gain<Agent: Owned>(
+  relocation: Relocation,
+  rules: Rules<Agent>,
+  before: Population<Agent>,
+  after: Population<Agent>,
+) -> Bool {
+  Relocation { agent, from, to, score_before, score_after, .. } = relocation
+  before.homes.get(agent) == from
+    and after.homes.get(agent) == to
+    and identical(some(score_before), rules.actual_score(before, agent))
+    and identical(some(score_after), rules.actual_score(after, agent))
+    and score_before < rules.content_at
+    and score_before < score_after
+}
+
+// Returns everyone's place after some moves, as a user would work it out from the record alone.
+internal spec fn replayed(homes: List<PlaceId>, moves: [Move]) -> List<PlaceId> {
+  last = moves.last() else return homes
+  moved = relocated(replayed(homes, moves[..moves.size - 1]), last.mover)
+  if last.partner is some(partner) { relocated(moved, partner) } else { moved }
+}
+
+spec fn relocated(homes: List<PlaceId>, relocation: Relocation) -> List<PlaceId> {
+  if relocation.agent < homes.size {
+    homes.with_item_at(relocation.agent, relocation.to)
+  } else {
+    homes
+  }
 }
 
 // Whether a move's causes come before it, and each did unsettle its agent.

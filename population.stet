@@ -276,7 +276,7 @@ internal fn Population.places_near(self, first: PlaceId, second: PlaceId) -> Lis
 // Returns the agents who are in any of some places, in rising order.
 internal fn Population.agents_in(self, area: [PlaceId]) -> List<AgentId> {
   proved require every place in area { place < @occupants.size }
-  claim every agent in result { agent < @homes.size }
+  claim is_rising(result) and every agent in result { agent < @homes.size }
   claim every agent, home in @homes {
     if area.has(home) { result.has(agent) }
   }

@@ -106,6 +106,12 @@ internal spec fn Rules.is_wanted(self, population: Population<Agent>, change: Ch
     and then > now
 }
 
+internal spec fn Rules.is_content(self, population: Population<Agent>, agent: AgentId) -> Bool {
+  agent < population.homes.size
+    and @actual_score(population, agent) is some(now)
+    and now >= @content_at
+}
+
 internal spec fn Rules.actual_score(self, population: Population<Agent>, agent: AgentId) -> Score? {
   require agent < population.homes.size
 

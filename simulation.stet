@@ -18,7 +18,21 @@ pub type Simulation<Agent: Owned> {
   // For each agent, the latest move that unsettled it.
   unsettled_by: List<MoveId?>,
   pub readonly moves: List<Move>,
+  // The population at the start, and after each move. It takes no room in a running program.
+  states: ProofOnly<List<Population<Agent>>>,
 }
+  claim @states.size == @moves.size + 1 and identical(@states[@moves.size], @town.population)
+  // The history tells what happened.
+  claim every id, move in @moves {
+    history.is_record_of(move, @town.rules, @states[id], @states[id + 1])
+  }
+  claim @town.population.homes == history.replayed(@states[0].homes, @moves)
+  // Nothing rewrites it, or changes the rules.
+  claim every method {
+    identical(@town.rules, old @town.rules)
+      and (old @moves).is_prefix_of(@moves)
+      and (old @states).is_prefix_of(@states)
+  }
   claim @unsettled_by.size == @town.scores.size
   claim every agent, cause in @unsettled_by { history.names_unsettler(cause, agent, @moves) }
   claim every id, move in @moves { history.is_explained(move, @moves[..id]) }
@@ -33,7 +47,15 @@ pub fn Simulation.new(
 
   unsettled_by = List<MoveId?>.filled(population.homes.size, none)
   town = Town(population, rules)
-  Simulation { town, rng: seeds.for_turns(seed), waiting: [], unsettled_by, moves: [] }
+  spec start = town.population
+  Simulation {
+    town,
+    rng: seeds.for_turns(seed),
+    waiting: [],
+    unsettled_by,
+    moves: [],
+    states: proof_only([start]),
+  }
 }
 
 // Who lives where now.
@@ -59,6 +81,8 @@ pub fn Simulation.run(edit self, max_moves: Size) -> Outcome {
   claim (result == :settled) == @town.rules.permits_nothing(@population())
   claim @moves.size <= old @moves.size + max_moves
   claim result == :settled or @moves.size == old @moves.size + max_moves
+  claim @population().homes
+    == history.replayed(old @town.population.homes, @moves[old @moves.size..])
 
   for _ in 0..max_moves {
     if @step() is none { return :settled }
@@ -92,17 +116,10 @@ pub fn Simulation.step(edit self) -> Move? {
   }
 
   change = try @next_change()
-  mover_was = @standing(change.agent)
-  partner_was = change.partner.map(partner => @standing(partner))
-  unsettled = @town.apply(change)
-  move = Move {
-    mover: @relocation(mover_was),
-    partner: partner_was.map(was => @relocation(was)),
-    unsettled,
-  }
-
-  for agent in unsettled { @unsettled_by[agent] = @moves.size }
+  move = make_move(edit @town, change, @unsettled_by)
+  for agent in move.unsettled { @unsettled_by[agent] = @moves.size }
   @moves.push(move)
+  @states = proof_only(@states + [@town.population])
   move
 }
 
@@ -116,21 +133,40 @@ pub fn Simulation.chain_from(self, move: MoveId) -> Chain {
 // Returns a chain for each move that no other prompted. Every move is in exactly one of them.
 pub fn Simulation.chains(self) -> List<Chain> { history.all_chains(@moves) }
 
-data Standing { agent: AgentId, place: PlaceId, score: Score }
+// Makes a change, and returns its record.
+fn make_move<Agent: Owned>(edit town: Town<Agent>, change: Change, causes: [MoveId?]) -> Move {
+  proved require town.rules.is_permitted(town.population, change)
+  proved require causes.size == town.scores.size
+  claim identical(town.rules, old town.rules) and result.change() == change
+  claim history.is_record_of(result, town.rules, old town.population, town.population)
+  claim result.mover.unsettled_by == causes[change.agent]
+  claim if result.partner is some(partner) { partner.unsettled_by == causes[partner.agent] }
 
-fn Simulation.standing(self, agent: AgentId) -> Standing {
-  Standing { agent, place: @town.population.homes[agent], score: @town.scores[agent] }
+  mover_was = standing(town, change.agent)
+  partner_was = change.partner.map(partner => standing(town, partner))
+  unsettled = town.apply(change)
+  Move {
+    mover: relocation(town, mover_was, causes),
+    partner: partner_was.map(was => relocation(town, was, causes)),
+    unsettled,
+  }
 }
 
-fn Simulation.relocation(self, before: Standing) -> Relocation {
-  after = @standing(before.agent)
+data Standing { agent: AgentId, place: PlaceId, score: Score }
+
+fn standing<Agent: Owned>(town: Town<Agent>, agent: AgentId) -> Standing {
+  Standing { agent, place: town.population.homes[agent], score: town.scores[agent] }
+}
+
+fn relocation<Agent: Owned>(town: Town<Agent>, before: Standing, causes: [MoveId?]) -> Relocation {
+  after = standing(town, before.agent)
   Relocation {
     agent: before.agent,
     from: before.place,
     to: after.place,
     score_before: before.score,
     score_after: after.score,
-    unsettled_by: @unsettled_by[before.agent],
+    unsettled_by: causes[before.agent],
   }
 }
 
@@ -138,7 +174,7 @@ fn Simulation.relocation(self, before: Standing) -> Relocation {
 // whole round with no change shows that there's none to be had.
 fn Simulation.next_change(edit self) -> Change? {
   claim identical(@population(), old @town.population) and identical(@town.rules, old @town.rules)
-  claim identical(@moves, old @moves)
+  claim identical(@moves, old @moves) and identical(@states, old @states)
   claim if result is some(change) {
     @town.rules.is_permitted(@population(), change)
   } else {

@@ -4,7 +4,7 @@
 part proofs/town
 
 import random { Rng }
-import ./places { PlaceId }
+import ./places { PlaceId, is_rising }
 import ./population { AgentId, Change, Population }
 import ./rules { Rules, Score }
 
@@ -179,6 +179,7 @@ internal fn Town.apply(edit self, change: Change) -> List<AgentId> {
   claim identical(@rules, old @rules) and (old @population).leads_to(change, @population)
   claim @scores[change.agent] > (old @scores)[change.agent]
   claim if change.partner is some(partner) { @scores[partner] > (old @scores)[partner] }
+  claim is_rising(result)
   claim every agent: AgentId {
     result.has(agent) == (@discontented.has(agent) and not (old @discontented).has(agent))
   }
@@ -208,6 +209,7 @@ internal fn Town.apply(edit self, change: Change) -> List<AgentId> {
       }
     }
 
+    invariant is_rising(unsettled) and every each in unsettled { near[..at].has(each) }
     invariant every each: AgentId {
       unsettled.has(each) == (@discontented.has(each) and not (old @discontented).has(each))
     }
