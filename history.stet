@@ -111,6 +111,35 @@ internal spec fn names_unsettler(cause: MoveId?, agent: AgentId, moves: [Move]) 
   if cause is some(id) { id < moves.size and moves[id].unsettled.has(agent) }
 }
 
+// Whether each of a move's agents is blamed on the move that ended its last spell of content. The
+// states are the populations before each move, up to this one.
+internal spec fn blames_rightly<Agent: Owned>(
+  move: Move,
+  rules: Rules<Agent>,
+  states: [Population<Agent>],
+) -> Bool {
+  was_last_content(move.mover.agent, move.mover.unsettled_by, rules, states)
+    and if move.partner is some(partner) {
+      was_last_content(partner.agent, partner.unsettled_by, rules, states)
+    }
+}
+
+// Whether an agent was content just before a move and never since, or with no move, never at all.
+internal spec fn was_last_content<Agent: Owned>(
+  agent: AgentId,
+  cause: MoveId?,
+  rules: Rules<Agent>,
+  states: [Population<Agent>],
+) -> Bool {
+  if cause is some(id) {
+    id < states.size
+      and rules.is_content(states[id], agent)
+      and every later in id + 1..states.size { not rules.is_content(states[later], agent) }
+  } else {
+    every state in states { not rules.is_content(state, agent) }
+  }
+}
+
 internal fn chain_from(moves: [Move], first: MoveId) -> Chain {
   require first < moves.size
 

@@ -36,6 +36,12 @@ pub type Simulation<Agent: Owned> {
   claim @unsettled_by.size == @town.scores.size
   claim every agent, cause in @unsettled_by { history.names_unsettler(cause, agent, @moves) }
   claim every id, move in @moves { history.is_explained(move, @moves[..id]) }
+  // A cause is never stale, and never left out.
+  claim every agent, cause in @unsettled_by {
+    @town.rules.is_content(@town.population, agent)
+      or history.was_last_content(agent, cause, @town.rules, @states)
+  }
+  claim every id, move in @moves { history.blames_rightly(move, @town.rules, @states[..id + 1]) }
 
 pub fn Simulation.new(
   take population: Population<Agent>,
