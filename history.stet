@@ -1,5 +1,7 @@
 // The record of a run.
 
+part proofs/history
+
 import ./places { PlaceId, is_rising }
 import ./population { AgentId, Change, Population }
 import ./rules { Rules, Score }
@@ -34,6 +36,8 @@ pub fn Move.change(self) -> Change {
 // Returns the move that prompted this one. A trade waits until both of its agents are discontented,
 // so if they were unsettled by different moves, it's the later one.
 pub fn Move.prompted_by(self) -> MoveId? {
+  claim (result else -1) == max(@mover.unsettled_by else -1, @partner?.unsettled_by else -1)
+
   first = @mover.unsettled_by else return @partner?.unsettled_by
   second = @partner?.unsettled_by else return first
   max(first, second)
@@ -140,11 +144,62 @@ internal spec fn was_last_content<Agent: Owned>(
   }
 }
 
+// Counts the promptings that lead from one move to another, if any do.
+spec fn distance(moves: [Move], first: MoveId, last: MoveId) -> Int? {
+  decreases last
+  claim if result is some(count) { count >= 0 and first <= last < moves.size }
+
+  if last >= moves.size { return none }
+  if last == first { return 0 }
+  cause = try moves[last].prompted_by()
+  if cause >= last { return none }
+  (try distance(moves, first, cause)) + 1
+}
+
+// Whether a chain has just the moves that one move led to, in order, and its longest line's length.
+internal spec fn is_chain_from(chain: Chain, moves: [Move], first: MoveId) -> Bool {
+  is_rising(chain.moves)
+    and (every id: MoveId {
+      chain.moves.has(id) == (distance(moves, first, id) is not none)
+    })
+    and (every id in chain.moves {
+      distance(moves, first, id) is some(count) and count <= chain.depth
+    })
+    and any id in chain.moves { distance(moves, first, id) == chain.depth }
+}
+
+// Whether each chain is that of a move which nothing prompted, and each move is in exactly one.
+internal spec fn are_all_chains(chains: [Chain], moves: [Move]) -> Bool {
+  (every chain in chains {
+    chain.moves.first() is some(first)
+      and first < moves.size
+      and moves[first].prompted_by() is none
+      and is_chain_from(chain, moves, first)
+  })
+    and (every id in 0..moves.size {
+      any chain in chains { chain.moves.has(id) }
+    })
+    and every j in 0..chains.size {
+      every i in 0..j {
+        every id in chains[i].moves { not chains[j].moves.has(id) }
+      }
+    }
+}
+
 internal fn chain_from(moves: [Move], first: MoveId) -> Chain {
   require first < moves.size
+  claim is_chain_from(result, moves, first)
 
   var depths = Map<MoveId, Size>.of_pairs([(first, 0)]), deepest: Size = 0
   for id in first + 1..moves.size {
+    invariant is_rising(depths.keys())
+    invariant every each, depth in depths {
+      each < id and depth <= deepest and distance(moves, first, each) == depth
+    }
+
+    invariant every each in 0..id { depths.has(each) or distance(moves, first, each) is none }
+    invariant any each in depths.keys() { distance(moves, first, each) == deepest }
+
     cause = moves[id].prompted_by() else continue
     depth = (depths.get(cause) else continue) + 1
     depths[id] = depth
@@ -159,9 +214,29 @@ data Position { chain: Size, depth: Size }
 // Returns the chain of each move that nothing prompted.
 internal fn all_chains(moves: [Move]) -> List<Chain> {
   claim result.sum(chain => chain.moves.size) == moves.size
+  claim are_all_chains(result, moves)
 
   var chains = List<Chain>(), positions = List<Position>()
   for id, move in moves {
+    invariant positions.size == id
+    invariant every chain in chains { chain.moves.size > 0 and is_rising(chain.moves) }
+    invariant every at, chain in chains {
+      every each in chain.moves {
+        each < id and positions[each].chain == at and positions[each].depth <= chain.depth
+      }
+    }
+
+    invariant every chain in chains { moves[chain.moves[0]].prompted_by() is none }
+    invariant every chain in chains {
+      any each in chain.moves { positions[each].depth == chain.depth }
+    }
+
+    invariant every each, position in positions {
+      position.chain < chains.size
+        and chains[position.chain].moves.has(each)
+        and distance(moves, chains[position.chain].moves[0], each) == position.depth
+    }
+
     if move.prompted_by() is some(cause) {
       position = Position { chain: positions[cause].chain, depth: positions[cause].depth + 1 }
       edit chain = chains[position.chain]
@@ -171,6 +246,14 @@ internal fn all_chains(moves: [Move]) -> List<Chain> {
     } else {
       positions.push(Position { chain: chains.size, depth: 0 })
       chains.push(Chain { moves: [id], depth: 0 })
+    }
+  }
+
+  prove every chain in chains { is_chain_from(chain, moves, chain.moves[0]) } by {
+    prove every id in 0..moves.size {
+      if distance(moves, chain.moves[0], id) is not none { chain.moves.has(id) }
+    } by {
+      has_one_beginning(moves, chain.moves[0], chains[positions[id].chain].moves[0], id)
     }
   }
 

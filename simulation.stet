@@ -132,12 +132,17 @@ pub fn Simulation.step(edit self) -> Move? {
 // Returns the chain that a move began. It takes time in proportion to the moves made since.
 pub fn Simulation.chain_from(self, move: MoveId) -> Chain {
   require move < @moves.size
+  claim history.is_chain_from(result, @moves, move)
 
   history.chain_from(@moves, move)
 }
 
 // Returns a chain for each move that no other prompted. Every move is in exactly one of them.
-pub fn Simulation.chains(self) -> List<Chain> { history.all_chains(@moves) }
+pub fn Simulation.chains(self) -> List<Chain> {
+  claim history.are_all_chains(result, @moves)
+
+  history.all_chains(@moves)
+}
 
 // Makes a change, and returns its record.
 fn make_move<Agent: Owned>(edit town: Town<Agent>, change: Change, causes: [MoveId?]) -> Move {

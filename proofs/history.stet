@@ -1,0 +1,12 @@
+// Lemmas about chains.
+
+part of history
+
+proof fn has_one_beginning(moves: [Move], a: MoveId, b: MoveId, last: MoveId) {
+  require distance(moves, a, last) is not none and distance(moves, b, last) is not none
+  require moves[a].prompted_by() is none and moves[b].prompted_by() is none
+  decreases last
+  claim a == b
+
+  if moves[last].prompted_by() is some(cause) { has_one_beginning(moves, a, b, cause) }
+}
