@@ -2,7 +2,7 @@
 
 import random { Rng }
 import ./history { Chain, Move, MoveId, Relocation }
-import ./places { PlaceId }
+import ./places { PlaceId, is_rising }
 import ./population { AgentId, Change, Population }
 import ./rules { Rules, Score }
 import ./seeds
@@ -68,10 +68,25 @@ pub fn Simulation.new(
 pub fn Simulation.population(self) -> read Population<Agent> { @town.population }
 
 // Each agent's score now.
-pub fn Simulation.scores(self) -> [Score] { @town.scores }
+pub fn Simulation.scores(self) -> [Score] {
+  claim result.size == @population().homes.size
+  claim every agent, score in result {
+    identical(some(score), @town.rules.actual_score(@population(), agent))
+  }
+
+  @town.scores
+}
 
 // The agents who are discontented now, in rising order. A settled population may still have some.
-pub fn Simulation.discontented(self) -> List<AgentId> { @town.discontented.keys().sorted() }
+pub fn Simulation.discontented(self) -> List<AgentId> {
+  claim is_rising(result)
+  claim every agent: AgentId {
+    result.has(agent)
+      == (agent < @population().homes.size and not @town.rules.is_content(@population(), agent))
+  }
+
+  @town.discontented.keys().sorted()
+}
 
 // Whether no permitted move or trade remains.
 pub fn Simulation.is_settled(self) -> Bool {
