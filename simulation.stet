@@ -211,6 +211,14 @@ fn Simulation.next_change(edit self) -> Change? {
 
   @waiting = @town.discontented.keys()
   @rng.shuffle(edit @waiting)
+
+  // The new round leaves out nobody who could move.
+  prove every change: Change {
+    if @town.rules.is_permitted(@town.population, change) { @waiting.has(change.agent) }
+  } by {
+    prove @town.discontented.has(change.agent)
+  }
+
   take_turns(edit @town, edit @waiting, edit @rng)
 }
 
