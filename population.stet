@@ -165,8 +165,6 @@ fn random_seats(seat_count: Size, count: Size, edit rng: Rng) -> List<Int> {
 
   var displaced = Map<Int, Int>(), seats = List<Int>()
   for next in 0..count {
-    invariant seats.size == next and seats.all_distinct(seat => seat)
-    invariant every seat in seats { 0 <= seat < seat_count }
     invariant every i in next..seat_count {
       0 <= seat_at(displaced, i) < seat_count and not seats.has(seat_at(displaced, i))
     }

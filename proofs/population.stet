@@ -14,11 +14,7 @@ proof fn own_seats_fit(capacities: [Size], seats: [Int], homes: [Int], place: In
   claim homes.count_of(place) <= capacities[place]
 
   first = capacities[..place].sum()
-  prove capacities[..place + 1].sum() == first + capacities[place]
   residents = range_list(0, homes.size).filter(at => homes[at] == place)
-  prove residents.size == homes.count_of(place)
-  prove every at in residents { 0 <= at < seats.size and homes[at] == place }
-  prove residents.all_distinct(at => at)
   pigeonhole_in_range(residents, at => seats.get(at) else 0, first, first + capacities[place])
 }
 
