@@ -84,12 +84,32 @@ To know that an agent is stuck takes scoring it at every vacancy and in every tr
 | 900,000 | 30% | 2.5 s | 1.2 s |
 
 ## What's proved
+**Maps and placements**
+- `Places(…)` has just the capacities and the links that you gave. It's refused only for a negative capacity, too many seats, or a link to a place that doesn't exist.
+- A new population has the places, the agents and the homes that you gave, and is refused only if they don't fit. `scattered` keeps the places and the agents, and is refused only if there are too few seats.
 - Every agent is in exactly one place, and no place is over its capacity.
-- Whoever changes place in a step was discontented, and scores higher once the step is done. In a trade that's true of both.
+- An agent's neighbors are just the others in its place and in the linked ones.
+
+**Scores and moves**
+- An agent's score is what your function returns for that agent, its place, its housemates and those next door. `scores()` and `discontented()` are never out of date.
+- Whoever changes place was discontented, and scores higher once the move is made. In a trade that's true of both.
 - `step` returns none, `is_settled` is true and `run` says `:settled` exactly when no permitted move or trade remains. Otherwise `run` makes just as many moves as it was allowed.
-- A step that moves anyone adds one move to the record, which names the agents who moved and the mover's new place.
-- If a move is given as what unsettled an agent, it's an earlier move that lists that agent as unsettled.
 
-The proofs are checked for agents that are Ints, and assume that your score function returns. They work out who an agent's neighbors are from the stored links. Storing the links that you gave, and handing those neighbors to your function, are only tested.
+**The history**
+- Each move is added to the record, and nothing changes the earlier ones. Replaying them from the start gives the present placement, and so does replaying one `run`'s moves from where it began.
+- A move has its agents' real places and scores, before and after, and lists just those whom it unsettled.
+- `unsettled_by` is the move that last turned that agent from content to discontented. It's none only if the agent had never been content.
+- A chain has just the moves that its first one led to, in order, and its depth is the longest line of promptings. Every move is in exactly one of `chains()`.
 
-The rest is only tested too. Generated runs are replayed on a slow, plain model, which checks the rest of each move's record, the chains and the measures. The fairness of the random choices, the statistics, grids and the repeating of a seeded run have tests of their own. That a shuffle fits the capacities is checked on every call.
+**Where the proofs stop.** They're checked for agents that are Ints, and they take the claims of Stet's own libraries as given. They're about calls that return, so they don't rule out a panic, or a score function that never ends. Of the baseline, they only say that a shuffle is a valid placement of the same agents in the same places.
+
+## What's only tested
+- **Chance.** The scattering, the shuffles, the order of turns and the choice of a move are each tested to be fair, by counting outcomes in small cases. So is the independence of the draws that share a seed. Other tests check that a seed repeats its results, and that another seed changes a run or a baseline.
+- **Rounds.** Each agent gets one turn in a round, and one that's unsettled waits for the next unless it has a turn left.
+- **Measures and baselines.** Generated populations are measured by a slow, plain model, and so are their shuffles, under both kinds of `seats`. A `Comparison`'s statistics have tests of their own.
+- **The rest.** That's the links that `Places.grid` chooses, `share`, the order of `chains()`, and which error a bad map or placement gets.
+
+Generated runs are also replayed on the model, which checks the proved rules a second way.
+
+## What's checked as it runs
+A call panics if a score is NaN, if a measurement isn't finite, or if you ask about an agent, a place or a move that doesn't exist, though `permits` just returns false. Each shuffle is checked against the capacities as it's made.
