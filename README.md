@@ -105,7 +105,7 @@ To know that an agent is stuck takes scoring it at every vacancy and in every tr
 
 ## What's only tested
 - **Chance.** The scattering, the shuffles, the order of turns and the choice of a move are each tested to be fair, by counting outcomes in small cases. So is the independence of the draws that share a seed. Other tests check that a seed repeats its results, and that another seed changes a run or a baseline.
-- **Rounds.** Each agent gets one turn in a round, and one that's unsettled waits for the next unless it has a turn left.
+- **Rounds.** Each discontented agent gets one turn in a round, and one that's unsettled waits for the next unless it has a turn left.
 - **Measures and baselines.** Generated populations are measured by a slow, plain model, and so are their shuffles, under both kinds of `seats`. A `Comparison`'s statistics have tests of their own.
 - **The rest.** That's the links that `Places.grid` chooses, `share`, the order of `chains()`, and which error a bad map or placement gets.
 
