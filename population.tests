@@ -53,6 +53,13 @@ test "agents that were drawn with the scattering's own seed don't start out sort
   expect 0.46 < (try Sorting.of(start, group => group).like_share()) < 0.54
 }
 
+test "no replicate starts out sorted when each draws its agents from a stream of its own" {
+  var rng = random.stream(1, each(0..6))
+  groups = List.filled_by(690, _ => rng.below(2))
+  start = Population.scattered(Places.grid(48, 16), groups, 1)
+  expect 0.46 < (try Sorting.of(start, group => group).like_share()) < 0.54
+}
+
 fn street() -> Population<Text> {
   places = Places([2, 3, 1, 1], [(0, 1), (1, 2), (2, 3)])
   Population<Text>(places, ["ann", "bo", "cy", "di", "ed"], [1, 0, 1, 0, 2])
