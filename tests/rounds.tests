@@ -79,21 +79,40 @@ test "an agent that's unsettled during a round keeps a turn that it had left" {
   expect 720 < moved_third < 880
 }
 
-test "one seed gives independent draws to the user, the scattering, the run and the baseline" {
-  start = ladder([:climber, :climber])
+// The first thing that the scattering, the run and the baseline each leave to chance. Each is a
+// choice between 0 and 1.
+fn first_draws(seed: Int) -> [Int; 3] {
   pair = Places([1, 1], [])
+  home = Population<Int>.scattered(pair, [7], seed).homes[0]
+  first_mover = movers(climb(ladder([:climber, :climber]), seed, 1))[0]
   seated = Population<Int>(pair, [7], [0])
-  var counts = Map<(Int, Int, Int, Bool), Int>()
+  shuffle = Baseline { shuffles: 1, seed }.compare(seated, shuffled => F64(shuffled.homes[0]))
+  [home, first_mover, Int(shuffle.shuffled[0] == 1.0)]
+}
+
+test "one seed gives independent draws to the user, the scattering, the run and the baseline" {
+  var counts = Map<(Int, [Int; 3]), Int>()
   for seed in 0..3200 {
-    // Each of these is a choice between two, and the first draw from its stream.
     var own = random.new(seed)
-    home = Population<Int>.scattered(pair, [7], seed).homes[0]
-    first_mover = movers(climb(start, seed, 1))[0]
-    shuffle = Baseline { shuffles: 1, seed }.compare(seated, shuffled => F64(shuffled.homes[0]))
-    counts.increment((own.below(2), home, first_mover, shuffle.shuffled[0] == 0.0))
+    counts.increment((own.below(2), first_draws(seed)))
   }
 
   // The standard deviation of a count is 14.
   expect counts.size == 16
   expect counts.all((_, count) => 150 < count < 250)
+}
+
+test "none of the user's numbered streams foretells the scattering, the run or the baseline" {
+  draws = List.filled_by(256, seed => first_draws(seed))
+  for index in 0..1000 {
+    var agreements = [0; 3]
+    for seed, drawn in draws {
+      var own = random.stream(seed, index)
+      guess = own.below(2)
+      for at, draw in drawn { agreements[at] += Int(draw == guess) }
+    }
+
+    // By chance, half of them agree, with a standard deviation of 8.
+    expect agreements.all(count => 80 < count < 176)
+  }
 }
