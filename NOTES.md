@@ -22,5 +22,5 @@
 - Repeating a link, or linking a place to itself, changes nothing.
 - A score sees housemates first, and then each linked place by number. Within a place, agents come by number.
 - If nobody has a neighbor, there's no `like_share`. Shuffles in which that happens are left out of that one comparison.
-- One seed can be used for the scattering, the run and the baseline, and for the user's own `random.new`, and they stay independent.
+- One seed can be used for the scattering, the run and the baseline, and for the user's own `random.new` or `random.stream`, and they stay independent. The package keeps streams -1, -2 and -3 for itself.
 - Asking about an agent, a place or a move that doesn't exist panics, except that `permits` returns false.

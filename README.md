@@ -31,7 +31,7 @@ fn main() {
 }
 ```
 ```
-settled after 12 moves, in 6 chains
+settled after 6 moves, in 6 chains
 1.00 alike, 0.30 at random
 ```
 
