@@ -1,22 +1,76 @@
-// Asking whether a town is settled after every move shouldn't take much longer than one long run.
+// However a run is split up or watched, it shouldn't take much longer than one long run does.
 
 import neighbors { Places, Population, Rules, Score, Simulation, Surroundings }
 
-fn like_share(group: Int, around: Surroundings<Int>) -> Score {
-  around.share(other => other == group) else 0.0
+const side = 150
+const cells = side * side
+
+// A grumbler is never content, and has nowhere better to go. A southerner wants the lower half of
+// the map.
+type Agent = likes_group(Int) | grumbler | southerner
+
+fn score(agent: Agent, around: Surroundings<Agent>) -> Score {
+  match agent {
+    :likes_group(_) => around.share(other => other == agent) else 0.0
+    :grumbler => 0.0
+    :southerner => F64(Int(around.place >= cells / 2))
+  }
 }
 
-fn main() {
-  agents = List.filled_by(36_000, index => index % 2)
-  start = Population.scattered(Places.grid(200, 200), agents, 1)
-  rules = Rules<Int> { score: like_share, content_at: 0.3 }
+fn two_groups(count: Size) -> List<Agent> {
+  List.filled_by(count, index => Agent.likes_group(index % 2))
+}
 
-  var whole = Simulation(start, rules, 1), watched = Simulation(start, rules, 1)
+// In the last two, a search that always starts from the first agent or the first vacancy is slow.
+type Town = with_vacancies | full | first_agents_stuck | first_vacancies_useless
+
+fn Town.agents(self) -> List<Agent> {
+  match self {
+    :with_vacancies => two_groups(cells * 9 / 10)
+    :full => two_groups(cells)
+    :first_agents_stuck => List.filled(100, Agent.grumbler) + two_groups(cells * 9 / 10)
+    :first_vacancies_useless => List.filled(cells / 4, Agent.southerner)
+  }
+}
+
+type Way = at_once | by_steps | by_short_runs | asking_each_time
+
+// Returns whether there's more to do.
+fn Way.advance(self, edit simulation: Simulation<Agent>) -> Bool {
+  match self {
+    :at_once => simulation.run(10 * cells) == :out_of_moves
+    :by_steps => simulation.step() is not none
+    :by_short_runs => simulation.run(1) == :out_of_moves
+    :asking_each_time => not simulation.is_settled() and simulation.step() is not none
+  }
+}
+
+// Returns none if it's still going when the time is up.
+fn time_to_settle(town: Town, way: Way, limit: Duration) -> Duration? {
+  start = Population.scattered(Places.grid(side, side), town.agents(), 1)
+  var simulation = Simulation(start, Rules<Agent> { score, content_at: 0.5 }, 1)
   began = Clock.monotonic()
-  _ = whole.run(agents.size)
-  ran = Clock.monotonic()
-  while not watched.is_settled() { _ = watched.step() }
+  while way.advance(edit simulation) {
+    if Clock.monotonic() - began > limit { return none }
+  }
 
-  (plain, taken) = (ran - began, Clock.monotonic() - ran)
-  if taken > plain * 10 + 1s { panic("watching took {taken}, and one run took {plain}") }
+  Clock.monotonic() - began
+}
+
+fn main() -> u8 {
+  var is_slow = false
+  for town in Town.all {
+    plain = time_to_settle(town, :at_once, 1m) else panic("a town didn't settle")
+
+    // Looking ahead should double the time. The rest allows for a busy machine.
+    limit = plain * 10 + 500ms
+    for way in [Way.by_steps, :by_short_runs, :asking_each_time] {
+      if time_to_settle(town, way, limit) is none {
+        Log.line("{town} took over {limit} {way}, and {plain} at once")
+        is_slow = true
+      }
+    }
+  }
+
+  if is_slow { 1 } else { 0 }
 }
