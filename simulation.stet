@@ -92,7 +92,7 @@ pub fn Simulation.discontented(self) -> List<AgentId> {
 pub fn Simulation.is_settled(self) -> Bool {
   claim result == @town.rules.permits_nothing(@population())
 
-  @town.is_settled()
+  @town.is_settled(@waiting, @rng)
 }
 
 // Makes moves until the population is settled, or this call has made `max_moves`. There has to be a

@@ -134,8 +134,7 @@ fn Town.candidate(self, agent: AgentId, index: Int) -> Change {
 }
 
 // Picks one of an agent's permitted changes, each equally likely.
-internal fn Town.choose(edit self, agent: AgentId, edit rng: Rng) -> Change? {
-  claim identical(@population, old @population) and identical(@rules, old @rules)
+fn Town.pick(self, agent: AgentId, edit rng: Rng) -> Change? {
   claim if result is some(change) {
     @rules.is_permitted(@population, change)
   } else {
@@ -152,9 +151,21 @@ internal fn Town.choose(edit self, agent: AgentId, edit rng: Rng) -> Change? {
   }
 
   options = @options(agent)
-  if not options.is_empty() { return options[rng.below(options.size)] }
-  @stuck_at[agent] = @time
-  none
+  if options.is_empty() { none } else { options[rng.below(options.size)] }
+}
+
+// Picks a change for an agent's turn, and remembers it if there's none.
+internal fn Town.choose(edit self, agent: AgentId, edit rng: Rng) -> Change? {
+  claim identical(@population, old @population) and identical(@rules, old @rules)
+  claim if result is some(change) {
+    @rules.is_permitted(@population, change)
+  } else {
+    @is_stuck(agent)
+  }
+
+  change = @pick(agent, edit rng)
+  if change is none and @discontented.has(agent) { @stuck_at[agent] = @time }
+  change
 }
 
 internal spec fn Town.is_stuck(self, agent: AgentId) -> Bool {
@@ -163,11 +174,28 @@ internal spec fn Town.is_stuck(self, agent: AgentId) -> Bool {
   }
 }
 
-internal fn Town.is_settled(self) -> Bool {
+// The answer doesn't depend on who's waiting, or on the generator. Trying the turns that come next,
+// from the last of `waiting`, keeps this about as quick as the next move, so a caller can ask after
+// every one. A fixed order would go through the same stuck agents and useless places each time.
+internal fn Town.is_settled(self, waiting: [AgentId], rng: Rng) -> Bool {
   claim result == @rules.permits_nothing(@population)
 
-  for agent in @discontented {
-    if not @options(agent).is_empty() { return false }
+  var ahead = copy rng
+  for agent in reverse waiting {
+    if @pick(agent, edit ahead) is not none { return false }
+  }
+
+  for at in 0..@discontented.size {
+    invariant every earlier in 0..at { @is_stuck(@discontented.key_at(earlier)) }
+
+    if @pick(@discontented.key_at(at), edit ahead) is not none { return false }
+  }
+
+  prove every change: Change { not @rules.is_permitted(@population, change) } by {
+    prove if @rules.is_permitted(@population, change) { @discontented.has(change.agent) }
+    prove if @discontented.position(change.agent) is some(at) {
+      @is_stuck(@discontented.key_at(at))
+    }
   }
 
   true
