@@ -1,23 +1,58 @@
-// A hall that's linked to many rooms shouldn't take much longer to measure than a checkerboard.
+// A map with crowded places shouldn't take much longer to measure than a checkerboard does, if it
+// has as many agents and no more links.
 
 import neighbors { Baseline, Clustering, Places, Population }
 
 const side = 100
 const agent_count = side * side
+const room_count = agent_count / 2
 
-fn time_to_measure(take places: Places) -> Duration {
+// Half of the seats are in some halls, each of which is linked to all the single rooms.
+fn halls_and_rooms(hall_count: Size, halls_come_first: Bool) -> Places {
+  halls = List.filled(hall_count, room_count / hall_count)
+  rooms = List.filled(room_count, 1)
+  (first, second) = if halls_come_first { (halls, rooms) } else { (rooms, halls) }
+  var links = List<(Int, Int)>()
+  for a in 0..first.size {
+    for b in 0..second.size { links.push((a, first.size + b)) }
+  }
+
+  Places(first + second, links)
+}
+
+type Layout = one_crowd | ring_of_crowds | hall_first | hall_last | four_halls
+
+fn Layout.places(self) -> Places {
+  match self {
+    :one_crowd => Places([agent_count], [])
+    :ring_of_crowds => Places.grid(10, 1, capacity: agent_count / 10, wraps: true)
+    :hall_first => halls_and_rooms(1, true)
+    :hall_last => halls_and_rooms(1, false)
+    :four_halls => halls_and_rooms(4, true)
+  }
+}
+
+fn time_to_measure(take places: Places, group_count: Int) -> Duration {
   population = Population.scattered(places, List.filled_by(agent_count, index => index), 1)
   began = Clock.monotonic()
-  _ = Clustering.of(population, agent => agent % 2, Baseline { shuffles: 19 })
+  _ = Clustering.of(population, agent => agent % group_count, Baseline { shuffles: 19 })
   Clock.monotonic() - began
 }
 
-fn main() {
-  rooms = agent_count / 2
-  links = List.filled_by(rooms, room => (0, room + 1))
-  plain = time_to_measure(Places.grid(side, side))
-  taken = time_to_measure(Places([rooms].list() + List.filled(rooms, 1), links))
-  if taken > plain * 10 + 500ms {
-    panic("the hall took {taken}, and a checkerboard took {plain}")
+fn main() -> u8 {
+  var is_slow = false
+  for group_count in [2, agent_count] {
+    plain = time_to_measure(Places.grid(side, side), group_count)
+    for layout in Layout.all {
+      taken = time_to_measure(layout.places(), group_count)
+
+      // The margin allows for a busy machine.
+      if taken > plain * 10 + 500ms {
+        Log.line("{layout} with {group_count} groups took {taken}, and a checkerboard {plain}")
+        is_slow = true
+      }
+    }
   }
+
+  if is_slow { 1 } else { 0 }
 }
