@@ -88,49 +88,69 @@ fn number_groups<Agent: Owned, Group: Key + Copy + Owned>(
   Groups { of_agent, count: numbers.size }
 }
 
-// Everyone in a place has the same agents around them, so those are tallied once for the place.
-// Visiting each pair would take the square of a crowded place's size.
-fn measure<Agent: Owned>(population: Population<Agent>, groups: Groups) -> Sorting {
-  var neighbors = 0, like_neighbors = 0, unmixed_agents = 0, clusters = UnionFind()
-  var nearby = List<AgentId>()
+// A count of neighboring pairs, and of those that are alike.
+data Pairs { all: Int = 0, alike: Int = 0 }
 
-  // For each group, how many of it are nearby, and one of it who lives in the place itself.
+fn Pairs.add(edit self, more: Pairs) {
+  @all += more.all
+  @alike += more.alike
+}
+
+// Each place's groups are tallied once, and each link is counted from its fuller end, by visiting
+// just the agents at the other. Visiting each pair, or a crowd once for each of its links, would
+// take the square of a crowded place's size.
+fn measure<Agent: Owned>(population: Population<Agent>, groups: Groups) -> Sorting {
+  occupants = population.occupants
+  var total = Pairs {}, clusters = UnionFind()
+
+  // For each place, the pairs that include one of its residents.
+  var around = List.filled(occupants.size, Pairs {})
+
+  // For each group, how many of it live in the present place, and one of those.
   var tally = List.filled(groups.count, 0), resident = List<AgentId?>.filled(groups.count, none)
-  for place, residents in population.occupants {
+  for place, residents in occupants {
     if residents.is_empty() { continue }
 
-    nearby.clear()
-    nearby.extend(residents)
-    for linked in population.places.links[place] { nearby.extend(population.occupants[linked]) }
-
-    for agent in residents { resident[groups.of_agent[agent]] = agent }
-    for agent in nearby {
+    for earlier, agent in residents {
       group = groups.of_agent[agent]
-      tally[group] += 1
+      at_home = Pairs { all: earlier, alike: tally[group] }
+      total.add(at_home)
+      around[place].add(at_home)
       if resident[group] is some(alike) { _ = clusters.union(alike, agent) }
+      tally[group] += 1
+      resident[group] = agent
     }
 
-    others = nearby.size - 1
+    for linked in population.places.links[place] {
+      if (occupants[linked].size, linked) > (residents.size, place) { continue }
+      for agent in occupants[linked] {
+        group = groups.of_agent[agent]
+        across = Pairs { all: residents.size, alike: tally[group] }
+        total.add(across)
+        around[place].add(across)
+        around[linked].add(across)
+        if resident[group] is some(alike) { _ = clusters.union(alike, agent) }
+      }
+    }
+
     for agent in residents {
-      alike = tally[groups.of_agent[agent]] - 1
-      neighbors += others
-      like_neighbors += alike
-      if others > 0 and alike == others { unmixed_agents += 1 }
-    }
-
-    for agent in nearby {
       tally[groups.of_agent[agent]] = 0
       resident[groups.of_agent[agent]] = none
     }
   }
 
+  // Housemates have the same agents around them, so either all of them are unmixed or none is.
+  var unmixed_agents = 0
+  for place, pairs in around {
+    if pairs.all > 0 and pairs.alike == pairs.all { unmixed_agents += occupants[place].size }
+  }
+
   var sizes = List.filled(population.homes.size, 0)
   for root in clusters.labels(sizes.size) { sizes[root] += 1 }
 
-  // Each pair was counted from both sides.
   Sorting {
-    neighbor_pairs: neighbors / 2,
-    like_pairs: like_neighbors / 2,
+    neighbor_pairs: total.all,
+    like_pairs: total.alike,
     unmixed_agents,
     cluster_count: sizes.count(size => size > 0),
     largest_cluster: sizes.max() else 0,
