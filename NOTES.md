@@ -1,9 +1,10 @@
 # Notes
 
 ## Open questions about the spec
-- **Must both traders be discontented?** The spec says that discontented agents trade, and that a trade improves both. Here both have to be discontented, so a contented agent never leaves, even for a gain. A population can therefore be settled while a contented agent could still gain by a trade. Setting `content_at` to infinity lets everyone take any gain.
-- **What does it mean for a move to prompt another?** Here it means that the first move made the second's mover discontented, and that the mover hasn't been content since. Leaving a vacancy that someone else then takes doesn't count.
-- **What is the baseline?** The spec says both "shuffled" and "random placement". By default the agents are placed at random among all the seats. An option shuffles them among the seats that are occupied now.
+- **Must both traders be discontented?** The spec says that discontented agents trade, and that a trade improves both. Here both have to be discontented, so a contented agent never leaves, even for a gain. A population can therefore be settled while a contented agent could still gain by a trade. That's usual on a full board: of 20 towns of 20 by 20 who wanted half their neighbors alike, 17 settled with such a trade left, between a discontented agent and a contented one. The alternative is to need just one trader to be discontented. Setting `content_at` to infinity lets everyone take any gain.
+- **What does it mean for a move to prompt another?** Here it means that the first move made the second's mover discontented, and that the mover hasn't been content since. Leaving a vacancy that someone else then takes doesn't count. Counting it would join about one chain in six to an earlier one, on a board like the demo's.
+- **What is the baseline?** The spec says both "shuffled" and "random placement". By default the agents are placed at random among all the seats. An option shuffles them among the seats that are occupied now. Should that be the default? A very roomy place draws nearly everyone in a shuffle among all seats. Beside an empty place for a million, 81 of 200 randomly mixed streets were called sorted at the 5% level, and 3 were with the option.
+- **Should measurements that differ only by rounding count as ties?** Here they're compared exactly, which is right for the built-in measures. But a user's own sum of fractions can split a tie: one dissimilarity index got a p-value of 0.22, where exact arithmetic gives 0.44. The alternative is a tolerance, which would also merge values that really differ, and would have to grow with the length of the user's sum.
 
 ## Rules that must always hold
 1. Every agent is in exactly one place.

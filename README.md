@@ -71,17 +71,23 @@ A bad map fails with a `PlacesError`, and a bad placement with a `PlacementError
 
 **Measures.** `like_share` is the fraction of neighboring pairs that are in the same group. `unmixed_agents` counts those who have neighbors, all of their own group. `cluster_count` and `largest_cluster` describe the connected patches of one group. On a full board with diagonals, chance alone makes sprawling patches, so sorting may not enlarge the largest.
 
-**Baselines.** `Baseline { shuffles: 199, seed: 0, seats: :all }` seats the agents at random. With `seats: :occupied` the vacancies stay where they are. A `Comparison` has the `observed` and `shuffled` values, `expected()`, `spread()`, `z_score()`, and the one-sided p-values `chance_as_high()` and `chance_as_low()`.
+**Baselines.** `Baseline { shuffles: 199, seed: 0, seats: :all }` seats the agents at random. With `seats: :occupied` the vacancies stay where they are. Use that if a place has a huge capacity that stands for no limit, since otherwise every shuffle puts nearly everyone there. A `Comparison` has the `observed` and `shuffled` values, `expected()`, `spread()`, `z_score()`, and the one-sided p-values `chance_as_high()` and `chance_as_low()`.
+
+Values are compared exactly. So in a measure of your own, add up whole numbers and divide once at the end. A sum of fractions can round differently for two placements that should tie, which makes a p-value too small, or gives a z-score to a measure that doesn't really vary.
 
 ## Speed
-To know that an agent is stuck takes scoring it at every vacancy and in every trade, so the time depends most on how many stay discontented. These are from bench/main.stet, on boards that are 90% full.
+To know that an agent is stuck takes trying it at every vacancy and in every trade, in each round, so the time depends most on how many stay discontented. These are from bench/main.stet, on boards that are 90% full.
 
 | Agents | Like neighbors wanted | To settle | Each shuffle |
 |-:|-:|-:|-:|
 | 9,000 | 50% | 0.01 s | 2 ms |
 | 9,000 | 75% | 0.2 s | 2 ms |
-| 81,000 | 75% | 35 s | 50 ms |
-| 900,000 | 30% | 2.5 s | 1.2 s |
+| 81,000 | 75% | 13 s | 30 ms |
+| 900,000 | 30% | 2 s | 0.6 s |
+
+Two kinds of town are much slower. If thousands stay stuck while a few keep moving, each move can take a whole round, which is about 0.3 s for 5,000 agents. And each move scores everyone near it again, so 10,000 agents in ten crowded places take 10 s to settle.
+
+To watch a run, you can call `run(1)` or `is_settled()` after every move. That takes up to about twice as long as one long run.
 
 ## What's proved
 **Maps and placements**
@@ -107,6 +113,7 @@ To know that an agent is stuck takes scoring it at every vacancy and in every tr
 - **Chance.** The scattering, the shuffles, the order of turns and the choice of a move are each tested to be fair, by counting outcomes in small cases. So is the independence of the draws that share a seed. Other tests check that a seed repeats its results, and that another seed changes a run or a baseline.
 - **Rounds.** Each discontented agent gets one turn in a round, and one that's unsettled waits for the next unless it has a turn left.
 - **Measures and baselines.** Generated populations are measured by a slow, plain model, and so are their shuffles, under both kinds of `seats`. A `Comparison`'s statistics have tests of their own.
+- **Speed.** Scripts check that watching a run, and measuring a map with crowded places, take about as long as the plain cases do.
 - **The rest.** That's the links that `Places.grid` chooses, `share`, the order of `chains()`, and which error a bad map or placement gets.
 
 Generated runs are also replayed on the model, which checks the proved rules a second way.
