@@ -1,7 +1,7 @@
 // A map with crowded places shouldn't take much longer to measure than a checkerboard does, if it
-// has as many agents and no more links.
+// has as many agents and no more links. Its count of pairs has to be right too.
 
-import neighbors { Baseline, Clustering, Places, Population }
+import neighbors { Baseline, Clustering, Places, Population, Rules, Score, Sorting, Surroundings }
 
 const side = 100
 const agent_count = side * side
@@ -39,7 +39,22 @@ fn time_to_measure(take places: Places, group_count: Int) -> Duration {
   Clock.monotonic() - began
 }
 
+fn like_count(group: Int, around: Surroundings<Int>) -> Score {
+  F64(around.neighbors.count(other => other == group))
+}
+
+// Scoring everyone is a slow way to count each like pair from both sides.
+fn has_right_count(take places: Places) -> Bool {
+  population = Population.scattered(places, List.filled_by(agent_count / 4, index => index % 2), 1)
+  rules = Rules<Int> { score: like_count, content_at: 0.0 }
+  var seen = 0.0
+  for agent in 0..population.homes.size { seen += rules.score_of(population, agent) }
+  seen == F64(2 * Sorting.of(population, group => group).like_pairs)
+}
+
 fn main() -> u8 {
+  if not Layout.all.all(layout => has_right_count(layout.places())) { panic("a count is wrong") }
+
   var is_slow = false
   for group_count in [2, agent_count] {
     plain = time_to_measure(Places.grid(side, side), group_count)
