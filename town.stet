@@ -191,12 +191,7 @@ internal fn Town.is_settled(self, waiting: [AgentId], rng: Rng) -> Bool {
     if @pick(@discontented.key_at(at), edit ahead) is not none { return false }
   }
 
-  prove every change: Change { not @rules.is_permitted(@population, change) } by {
-    prove if @rules.is_permitted(@population, change) { @discontented.has(change.agent) }
-    prove if @discontented.position(change.agent) is some(at) {
-      @is_stuck(@discontented.key_at(at))
-    }
-  }
+  prove every change: Change { not @rules.is_permitted(@population, change) }
 
   true
 }
