@@ -1,21 +1,31 @@
 # Notes
 
 ## Open questions about the spec
-- **Must both traders be discontented?** The spec says that discontented agents trade, and that a trade improves both. Here both have to be discontented, so a contented agent never leaves, even for a gain. A population can therefore be settled while a contented agent could still gain by a trade. That's usual on a full board: of 20 towns of 20 by 20 who wanted half their neighbors alike, 17 settled with such a trade left, between a discontented agent and a contented one. The alternative is to need just one trader to be discontented. Setting `content_at` to infinity lets everyone take any gain.
-- **What does it mean for a move to prompt another?** Here it means that the first move made the second's mover discontented, and that the mover hasn't been content since. Leaving a vacancy that someone else then takes doesn't count. Counting it would join about one chain in six to an earlier one, on a board like the demo's.
-- **What is the baseline?** The spec says both "shuffled" and "random placement". By default the agents are placed at random among all the seats. An option shuffles them among the seats that are occupied now. Should that be the default? A very roomy place draws nearly everyone in a shuffle among all seats. Beside an empty place for a million, 81 of 200 randomly mixed streets were called sorted at the 5% level, and 3 were with the option.
-- **Should measurements that differ only by rounding count as ties?** Here they're compared exactly, which is right for the built-in measures. But a user's own sum of fractions can split a tie: one dissimilarity index got a p-value of 0.22, where exact arithmetic gives 0.44. The alternative is a tolerance, which would also merge values that really differ, and would have to grow with the length of the user's sum.
+- **Should a negative reach be a failure that a caller can catch?** The ticket only says that it's refused. Here it's treated like a score of NaN: it panics in the user's own function, as soon as a run is set up. The alternative is for `Simulation(…)` and `permits` to be able to fail, which neither could before.
 
 ## Rules that must always hold
 1. Every agent is in exactly one place.
 2. No place holds more agents than its capacity.
 3. Whoever moves was discontented, and scores higher afterward. In a trade that's true of both.
-4. The population is called settled only when no permitted move or trade remains.
+4. However agents choose, the population is called settled exactly when no permitted move or trade remains.
 5. The history tells what happened: replaying it gives the final placement, and a move is blamed only on the earlier move that unsettled its mover.
 6. The baseline has the same agents and places as the population, and favors no arrangement.
 7. The same inputs and seed give the same results.
+8. Nobody ever goes beyond its reach in one move, as mover or as partner.
+9. With no reach or choice given, every seed gives the results that it gave before there were any.
 
 ## Other rules
+- Both traders must be discontented. So a population can be settled while a contented agent could still gain by a trade.
+- Taking a vacancy isn't being prompted by the move that left it.
+- The baseline uses all the seats by default, even beside a very roomy place.
+- Measurements are compared exactly, with no allowance for rounding.
+- Two kinds of town may be slow: those where thousands stay stuck while a few keep moving, and those with very crowded places.
+- A distance is the fewest links between two places, through any others, even full ones and those of capacity 0. With no route there's none.
+- A move has to be within the mover's reach, counted from where it lives now, and a trade within the reach of both. Only an unlimited reach gets to a place with no route. Baselines ignore reach.
+- Best takes the highest score, and then the nearest. Nearest takes the nearest that would make the agent content, or else the nearest gain, and then the highest score. Places with no route are all equally far, and farther than any other.
+- Only the agent whose turn it is chooses, by its own score. Options that are still tied are equally likely. A place with room is one option, however many seats are free, and each partner is another.
+- An agent is held back if it has no permitted move or trade, but would have one if everybody's reach were unlimited. So a partner's short reach can hold back an agent whose own is unlimited.
+- A short reach, or a satisfying place nearby under nearest, makes a turn about as cheap on a large board as on a small one.
 - A trade whose two agents were unsettled by different moves belongs to the later one's chain, so each move is in exactly one whole chain. Each trader's own cause is still recorded.
 - A trade counts as one move, toward a run's limit and in a chain.
 - An agent that's unsettled during a round waits for the next, unless it still has a turn left in this one.
