@@ -1,5 +1,7 @@
 // The map: how many agents each place holds, and which places are next to each other.
 
+import ./survey { Survey }
+
 // Places are numbered from 0, in the order that they were given.
 pub type PlaceId = Size
 
@@ -134,3 +136,27 @@ pub fn Places.grid(
 }
 
 pub fn Places.count(self) -> Size { @capacities.size }
+
+// Returns the fewest links that lead from one place to another, or none if there's no route. A
+// route may pass through any place, whatever its capacity.
+pub fn Places.distance(self, from: PlaceId, to: PlaceId) -> Size? {
+  require from < @count() and to < @count()
+  claim @is_distance(from, to, result)
+
+  var survey = Survey(self, from)
+  survey.distance_to(to)
+}
+
+// Whether a route of at most `limit` links leads from one place to another.
+internal spec fn Places.is_within(self, from: PlaceId, to: PlaceId, limit: Int) -> Bool {
+  decreases limit
+
+  if limit < 0 or to >= @links.size { return false }
+  from == to or any last in @links[to] { @is_within(from, last, limit - 1) }
+}
+
+internal spec fn Places.is_distance(self, from: PlaceId, to: PlaceId, distance: Size?) -> Bool {
+  every limit: Int {
+    @is_within(from, to, limit) == (distance is some(links) and links <= limit)
+  }
+}

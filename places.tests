@@ -30,7 +30,7 @@ fn distance(a: Int, b: Int, length: Int, wraps: Bool) -> Int {
   if wraps { min(direct, length - direct) } else { direct }
 }
 
-test "a grid links just the cells that touch" {
+test "a grid links just the cells that touch, and its distances are counted in steps" {
   columns = each(0..5)
   rows = each(0..5)
   diagonals = each(false, true)
@@ -43,11 +43,25 @@ test "a grid links just the cells that touch" {
     for b in 0..grid.count() {
       across = distance(a % columns, b % columns, columns, wraps)
       down = distance(a / columns, b / columns, rows, wraps)
-      if (if diagonals { max(across, down) } else { across + down }) == 1 { touching.push(b) }
+      apart = if diagonals { max(across, down) } else { across + down }
+      expect grid.distance(a, b) == apart
+      if apart == 1 { touching.push(b) }
     }
 
     expect grid.links[a] == touching
   }
+}
+
+test "a board's opposite corners are nearer with diagonals, and nearer still with wrapping" {
+  expect Places.grid(5, 5).distance(0, 24) == 4
+  expect Places.grid(5, 5, diagonals: false).distance(0, 24) == 8
+  expect Places.grid(5, 5, wraps: true).distance(0, 24) == 1
+}
+
+test "a route may pass through a place of capacity 0, and with no route there's no distance" {
+  places = Places([1, 0, 1, 1], [(0, 1), (1, 2)])
+  expect places.distance(0, 0) == 0 and places.distance(0, 2) == 2
+  expect places.distance(0, 3) is none and places.distance(3, 3) == 0
 }
 
 test "an error says which place or link is at fault" {

@@ -13,7 +13,7 @@ fn scoring(value: F64) -> Rules<Int> {
 // There's one agent, two places and no moves.
 fn alone() -> Population<Int> { Population<Int>(Places([1, 1], []), [7], [0]) }
 
-type Question = score_of | neighbors | has_vacancy | chain_from
+type Question = score_of | neighbors | has_vacancy | chain_from | distance_from | distance_to
 
 fn ask(question: Question) {
   match question {
@@ -21,6 +21,8 @@ fn ask(question: Question) {
     :neighbors => _ = alone().neighbors(1)
     :has_vacancy => _ = alone().has_vacancy(2)
     :chain_from => _ = Simulation(alone(), scoring(0.0), 1).chain_from(0)
+    :distance_from => _ = alone().places.distance(2, 0)
+    :distance_to => _ = alone().places.distance(0, 2)
   }
 }
 

@@ -1,0 +1,60 @@
+// Lemmas about routes.
+
+part of survey
+
+proof fn within_more(places: Places, from: PlaceId, to: PlaceId, limit: Int, more: Int) {
+  require places.is_within(from, to, limit) and limit <= more
+  decreases limit
+  claim places.is_within(from, to, more)
+
+  if from != to
+      and places.links[to].first_where(last => places.is_within(from, last, limit - 1))
+        is some(last) {
+    within_more(places, from, last, limit - 1, more - 1)
+  }
+}
+
+proof fn Survey.next_ring(self, place: PlaceId) {
+  claim @places.is_within(@origin, place, @radius + 1)
+    == (@distances.has(place) or any inner in @ring { @places.links[inner].has(place) })
+
+  if @distances.has(place) {
+    within_more(@places, @origin, place, @radius, @radius + 1)
+  } else if @places.is_within(@origin, place, @radius + 1)
+      and @places.links[place].first_where(last => @places.is_within(@origin, last, @radius))
+        is some(last) {
+    prove @distances.has(last)
+    if @distances[last] < @radius {
+      within_more(@places, @origin, last, @distances[last], @radius - 1)
+    }
+
+    prove @ring.has(last)
+  } else if @ring.first_where(inner => @places.links[inner].has(place)) is some(inner) {
+    prove @distances.has(inner)
+    prove @places.links[place].has(inner)
+  }
+}
+
+// Once a survey has found a place, or has run out of places, it knows all about the routes there.
+proof fn Survey.settles(self, place: PlaceId, limit: Int) {
+  require @distances.has(place) or @ring.is_empty() or limit <= @radius
+  decreases limit
+  claim @places.is_within(@origin, place, limit)
+    == (@distances.get(place) is some(distance) and distance <= limit)
+
+  if @distances.get(place) is some(distance) {
+    if distance <= limit {
+      within_more(@places, @origin, place, distance, limit)
+    } else if @places.is_within(@origin, place, limit) {
+      within_more(@places, @origin, place, limit, distance - 1)
+    }
+  } else if @places.is_within(@origin, place, limit) {
+    if limit <= @radius {
+      within_more(@places, @origin, place, limit, @radius)
+    } else if @places.links[place].first_where(last => @places.is_within(@origin, last, limit - 1))
+        is some(last) {
+      @settles(last, limit - 1)
+      @next_ring(place)
+    }
+  }
+}
