@@ -22,6 +22,8 @@ pub type Change = population.Change
 
 pub type Score = rules.Score
 pub type Surroundings<Agent: Owned> = rules.Surroundings<Agent>
+pub type Reach = rules.Reach
+pub type LinkCount = rules.LinkCount
 pub type Rules<Agent: Owned> = rules.Rules<Agent>
 
 pub type Simulation<Agent: Owned> = simulation.Simulation<Agent>

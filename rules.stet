@@ -2,6 +2,7 @@
 
 import ./places { PlaceId }
 import ./population { AgentId, Change, Population, Sight, View }
+import ./survey { Survey }
 
 // Higher is better. NaN is ruled out since it's neither better nor worse than anything, so an agent
 // would silently be stuck with it. The usual cause is a share of no neighbors.
@@ -28,12 +29,20 @@ pub fn Surroundings.share(self, matches: fn(Agent) -> Bool) -> F64? {
   F64(@neighbors.count(neighbor => matches(neighbor))) / F64(@neighbors.size)
 }
 
+pub type LinkCount = Int where it >= 0, "a reach can't be negative"
+
+// How far an agent will go in one move. Only an unlimited reach gets to a place with no route.
+pub type Reach = unlimited | links(LinkCount)
+
+fn anywhere<Agent: Owned>(_agent: Agent) -> Reach { :unlimited }
+
 pub data Rules<Agent: Owned> {
   score: fn(Agent, Surroundings<Agent>) -> Score,
   // An agent that scores at least this much is content, and stays where it is.
   content_at: Score,
   allows_moves: Bool = true,
   allows_trades: Bool = true,
+  reach: fn(Agent) -> Reach = anywhere,
 }
 
 // Returns an agent's score where it is now.
@@ -62,9 +71,17 @@ fn Rules.judge(self, agents: [Agent], agent: AgentId, view: View) -> Score {
 }
 
 // Whether a move or trade is permitted: there's room for it, its kind is allowed, and everyone who
-// would move is discontented and would score higher.
+// would move is discontented, would score higher and can reach that far.
 pub fn Rules.permits(self, population: Population<Agent>, change: Change) -> Bool {
   claim result == @is_permitted(population, change)
+
+  if not @agrees_to(population, change) { return false }
+  var survey = Survey(population.places, population.homes[change.agent])
+  @reaches(population, change, edit survey)
+}
+
+fn Rules.agrees_to(self, population: Population<Agent>, change: Change) -> Bool {
+  claim result == @is_agreed(population, change)
 
   if not population.is_possible(change) { return false }
   partner = change.partner else return @allows_moves and @wants(population, change)
@@ -80,14 +97,76 @@ fn Rules.wants(self, population: Population<Agent>, change: Change) -> Bool {
   now < @content_at and @score_after(population, change) > now
 }
 
-// The claims are written in terms of these definitions. A score is none in them only if the user's
-// function would never return.
+internal fn Rules.reach_of(self, population: Population<Agent>, agent: AgentId) -> Reach {
+  proved require agent < population.homes.size
+  claim result == @ask_reach(population.agents[agent])
+
+  @reach(population.agents[agent])
+}
+
+// Whether a change is within the reach of everyone who would move. One survey from the agent's home
+// serves for all of its changes, and for their partners.
+internal fn Rules.reaches(
+  self,
+  population: Population<Agent>,
+  change: Change,
+  edit survey: Survey,
+) -> Bool {
+  proved require population.is_possible(change) and is_from_home(survey, population, change.agent)
+  claim is_from_home(survey, population, change.agent)
+  claim result == @is_in_reach(population, change)
+
+  if @reach_of(population, change.agent) is :links(limit)
+      and not survey.is_within(change.to, limit) {
+    return false
+  }
+
+  partner = change.partner else return true
+  :links(limit) = @reach_of(population, partner) else return true
+  survey.is_within(change.to, limit)
+}
+
+internal spec fn is_from_home<Agent: Owned>(
+  survey: Survey,
+  population: Population<Agent>,
+  agent: AgentId,
+) -> Bool {
+  identical(survey.places, population.places.value) and population.homes.get(agent) == survey.origin
+}
+
+// The claims are written in terms of these definitions. A score or a reach is none in them only if
+// the user's function would never return.
 
 internal spec fn Rules.permits_nothing(self, population: Population<Agent>) -> Bool {
   every change: Change { not @is_permitted(population, change) }
 }
 
 internal spec fn Rules.is_permitted(self, population: Population<Agent>, change: Change) -> Bool {
+  @is_agreed(population, change) and @is_in_reach(population, change)
+}
+
+internal spec fn Rules.is_in_reach(self, population: Population<Agent>, change: Change) -> Bool {
+  require population.is_possible(change)
+
+  home = population.homes[change.agent]
+  @can_go(population, change.agent, home, change.to)
+    and if change.partner is some(partner) { @can_go(population, partner, change.to, home) }
+}
+
+internal spec fn Rules.can_go(
+  self,
+  population: Population<Agent>,
+  agent: AgentId,
+  from: PlaceId,
+  to: PlaceId,
+) -> Bool {
+  agent < population.agents.size
+    and @ask_reach(population.agents[agent]) is some(reach)
+    and if reach is :links(limit) { population.places.is_within(from, to, limit) }
+}
+
+// Whether a change would be permitted if everybody's reach were unlimited.
+internal spec fn Rules.is_agreed(self, population: Population<Agent>, change: Change) -> Bool {
   population.is_possible(change)
     and @is_wanted(population, change)
     and if change.partner is some(partner) {
@@ -151,5 +230,6 @@ spec fn surroundings_of<Agent: Owned>(agents: [Agent], sight: Sight) -> Surround
   Surroundings { place, housemate_count, neighbors: neighbors.map(neighbor => agents[neighbor]) }
 }
 
-// Only claims call this. To them, its result is none if the user's function doesn't return.
+// Only claims call these. To them, a result is none if the user's function doesn't return.
 fn Rules.ask(self, agent: Agent, around: Surroundings<Agent>) -> Score? { @score(agent, around) }
+fn Rules.ask_reach(self, agent: Agent) -> Reach? { @reach(agent) }

@@ -136,6 +136,11 @@ pub fn Simulation.step(edit self) -> Move? {
     }
   }
 
+  // And nobody ends up farther away than it can reach.
+  claim every agent, home in @population().homes {
+    if home != before.homes[agent] { rules.can_go(before, agent, before.homes[agent], home) }
+  }
+
   change = try @next_change()
   move = make_move(edit @town, change, @unsettled_by)
   for agent in move.unsettled { @unsettled_by[agent] = @moves.size }

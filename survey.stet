@@ -114,6 +114,24 @@ spec fn adds_just(
   }
 }
 
+// Finds all the places within a limit.
+internal fn Survey.widen_to(edit self, limit: Int) {
+  claim every place: PlaceId {
+    if @places.is_within(@origin, place, limit) { @distances.has(place) }
+  }
+
+  while @radius < limit and not @ring.is_empty() { @widen() }
+}
+
+// Whether a place is at most `limit` links away. That's the same in either direction.
+internal fn Survey.is_within(edit self, place: PlaceId, limit: Int) -> Bool {
+  claim result == @places.is_within(@origin, place, limit)
+  claim result == @places.is_within(place, @origin, limit)
+
+  while @radius < limit and not @distances.has(place) and not @ring.is_empty() { @widen() }
+  @distances.get(place) is some(distance) and distance <= limit
+}
+
 // Returns the distance to a place, or none if there's no route.
 internal fn Survey.distance_to(edit self, place: PlaceId) -> Size? {
   claim @places.is_distance(@origin, place, result)

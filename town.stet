@@ -6,7 +6,8 @@ part proofs/town
 import random { Rng }
 import ./places { PlaceId, is_rising }
 import ./population { AgentId, Change, Population }
-import ./rules { Rules, Score }
+import ./rules { Rules, Score, is_from_home }
+import ./survey { Survey }
 
 internal type Town<Agent: Owned> {
   pub readonly population: Population<Agent>,
@@ -50,6 +51,9 @@ internal fn Town.new(take population: Population<Agent>, take rules: Rules<Agent
 
   var scores = List<Score>(), discontented = Set<AgentId>(), vacancies = Set<PlaceId>()
   for agent in 0..population.homes.size {
+    // A negative reach is refused now, and not when its agent first wants to move.
+    _ = rules.reach_of(population, agent)
+
     score = rules.score_of(population, agent)
     scores.push(score)
     if score < rules.content_at { discontented.add(agent) }
@@ -66,12 +70,19 @@ internal fn Town.new(take population: Population<Agent>, take rules: Rules<Agent
 
 // Gives the same answer as the rules do, without working out again what's already known. Late in a
 // run, most turns go to agents who are stuck, and that saves much of their scoring.
-fn Town.permits(self, change: Change) -> Bool {
-  proved require change.agent < @scores.size and change.to < @disturbed_at.size
+fn Town.permits(self, change: Change, edit survey: Survey) -> Bool {
+  proved require is_from_home(survey, @population, change.agent) and change.to < @disturbed_at.size
+  claim is_from_home(survey, @population, change.agent)
   claim result == @rules.is_permitted(@population, change)
 
   home = @population.homes[change.agent]
   if max(@disturbed_at[home], @disturbed_at[change.to]) <= @stuck_at[change.agent] { return false }
+  @agrees_to(change) and @rules.reaches(@population, change, edit survey)
+}
+
+fn Town.agrees_to(self, change: Change) -> Bool {
+  claim result == @rules.is_agreed(@population, change)
+
   if not @population.is_possible(change) { return false }
   partner = change.partner else return @rules.allows_moves and @wants(change)
   @rules.allows_trades and @wants(change) and @wants(@population.reversed(change, partner))
@@ -86,14 +97,20 @@ fn Town.wants(self, change: Change) -> Bool {
 }
 
 // Returns every change that's permitted for an agent, once each.
-internal fn Town.options(self, agent: AgentId) -> List<Change> {
-  proved require agent < @scores.size
+fn Town.options(self, agent: AgentId, edit survey: Survey) -> List<Change> {
+  proved require is_from_home(survey, @population, agent)
+  claim is_from_home(survey, @population, agent)
   claim every change in result {
     change.agent == agent and @rules.is_permitted(@population, change)
   }
 
   claim every change: Change {
     if change.agent == agent and @rules.is_permitted(@population, change) { result.has(change) }
+  }
+
+  if @rules.reach_of(@population, agent) is :links(limit) {
+    survey.widen_to(limit)
+    return @options_in(agent, survey.distances.keys(), edit survey)
   }
 
   var found = List<Change>()
@@ -104,13 +121,38 @@ internal fn Town.options(self, agent: AgentId) -> List<Change> {
     }
 
     change = @candidate(agent, index)
-    if @permits(change) { found.push(change) }
+    if @permits(change, edit survey) { found.push(change) }
   }
 
   prove every change: Change {
     if change.agent == agent and @rules.is_permitted(@population, change) { found.has(change) }
   } by {
     @is_a_candidate(change)
+  }
+
+  found
+}
+
+// Returns an agent's permitted changes that would take it to one of some places.
+fn Town.options_in(self, agent: AgentId, area: [PlaceId], edit survey: Survey) -> List<Change> {
+  proved require is_from_home(survey, @population, agent)
+  proved require every place in area { place < @disturbed_at.size }
+  claim is_from_home(survey, @population, agent)
+  claim every change: Change {
+    result.has(change)
+      == (change.agent == agent
+        and area.has(change.to)
+        and @rules.is_permitted(@population, change))
+  }
+
+  var found = List<Change>()
+  for to in area {
+    move = Change { agent, to }
+    if @permits(move, edit survey) { found.push(move) }
+    for partner in @population.occupants[to] {
+      trade = Change { agent, to, partner }
+      if @scores[partner] < @rules.content_at and @permits(trade, edit survey) { found.push(trade) }
+    }
   }
 
   found
@@ -143,14 +185,19 @@ fn Town.pick(self, agent: AgentId, edit rng: Rng) -> Change? {
 
   if not @discontented.has(agent) { return none }
 
+  var survey = Survey(@population.places, @population.homes[agent])
+
   // A few guesses usually find one. Only an agent with few options or none pays to list them all.
-  count = @candidate_count()
-  for _ in 0..count / 8 {
-    guess = @candidate(agent, rng.below(count))
-    if @permits(guess) { return guess }
+  // But the guesses are from the whole map, so nearly all would be beyond a short reach.
+  if @rules.reach_of(@population, agent) is :unlimited {
+    count = @candidate_count()
+    for _ in 0..count / 8 {
+      guess = @candidate(agent, rng.below(count))
+      if @permits(guess, edit survey) { return guess }
+    }
   }
 
-  options = @options(agent)
+  options = @options(agent, edit survey)
   if options.is_empty() { none } else { options[rng.below(options.size)] }
 }
 

@@ -2,7 +2,9 @@ import ./samples { row, wanting }
 
 test "an agent's options are its permitted moves and trades" {
   town = Town(row("xoxo.x"), wanting(1.0))
-  expect town.options(0) == [Change { agent: 0, to: 4 }, Change { agent: 0, to: 3, partner: 3 }]
+  var survey = Survey(town.population.places, 0)
+  expect town.options(0, edit survey)
+    == [Change { agent: 0, to: 4 }, Change { agent: 0, to: 3, partner: 3 }]
   expect not town.is_settled([], random.new(1))
 }
 

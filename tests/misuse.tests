@@ -1,6 +1,8 @@
 // A caller's mistake has to stop the program, and not give an answer that looks right.
 
-import neighbors { Baseline, Change, Places, Population, Rules, Score, Simulation, Surroundings }
+import neighbors {
+  Baseline, Change, Places, Population, Reach, Rules, Score, Simulation, Surroundings,
+}
 import sim
 import tasks
 
@@ -45,6 +47,19 @@ test "a score may be infinite, but NaN panics" {
   sim.allow_panics(1)
   expect scoring(-F64.infinity()).score_of(alone(), 0) == -F64.infinity()
   expect tasks.isolated(() => scoring(0.0 / 0.0).score_of(alone(), 0)) fails tasks.StopReport { .. }
+}
+
+fn links_for(agent: Int) -> Reach { :links(agent) }
+
+test "a negative reach panics as the run is set up, even if its agent is content" {
+  sim.allow_panics(1)
+  rules = Rules { ..scoring(1.0), reach: links_for }
+  pair = Places([1, 1], [])
+  expect Simulation(Population<Int>(pair, [0, Int.max_value()], [0, 1]), rules, 1).is_settled()
+  refused = Population<Int>(pair, [0, each(-1, Int.min_value())], [0, 1])
+  expect tasks.isolated(() => Simulation(refused, rules, 1).moves.size) fails tasks.StopReport {
+    ..,
+  }
 }
 
 test "a measurement that isn't finite panics" {

@@ -1,8 +1,8 @@
 // Replays generated runs on a slow, plain model that uses nothing of the package's.
 
 import neighbors {
-  Baseline, Change, Clustering, Comparison, Move, Places, Population, Relocation, Rules, Score,
-  Seats, Simulation, Sorting, Surroundings,
+  Baseline, Change, Clustering, Comparison, Move, Places, Population, Reach, Relocation, Rules,
+  Score, Seats, Simulation, Sorting, Surroundings,
 }
 import random
 
@@ -16,6 +16,8 @@ data Model {
   content_at: Few,
   allows_moves: Bool,
   allows_trades: Bool,
+  // Each agent's limit, in links. Those past the end of the list have none either.
+  reaches: List<Int?> = [],
 }
 
 // An arbitrary score from 0 to 3, which depends on everything that it's shown and on its order.
@@ -31,6 +33,30 @@ fn whim(taste: Int, agent: Int, place: Int, housemates: [Int], next_door: [Int])
 
 fn score(agent: Int, around: Surroundings<Int>, taste: Int) -> Score {
   whim(taste, agent, around.place, around.housemates().map(a => a), around.next_door().map(a => a))
+}
+
+fn reach(agent: Int, reaches: [Int?]) -> Reach {
+  if agent < reaches.size and reaches[agent] is some(limit) { :links(limit) } else { :unlimited }
+}
+
+// Lengthens every route a link at a time.
+fn Model.links_between(self, from: Int, to: Int) -> Int? {
+  var reached = Set.of([from])
+  for length in 0..@capacities.size {
+    if reached.has(to) { return length }
+    before = reached
+    for (a, b) in @links {
+      if before.has(a) { reached.add(b) }
+      if before.has(b) { reached.add(a) }
+    }
+  }
+
+  none
+}
+
+fn Model.can_go(self, agent: Int, to: Int) -> Bool {
+  :links(limit) = reach(agent, @reaches) else return true
+  @links_between(@homes[agent], to) is some(length) and length <= limit
 }
 
 fn Model.others_in(self, place: Int, agent: Int) -> List<Int> {
@@ -72,6 +98,7 @@ fn Model.permits(self, change: Change) -> Bool {
   after = @after(change)
   after.homes.count(home => home == change.to) <= @capacities[change.to]
     and movers.all(agent => not @is_content(agent) and after.score(agent) > @score(agent))
+    and movers.all(agent => @can_go(agent, after.homes[agent]))
 }
 
 fn Model.all_changes(self) -> List<Change> {
@@ -101,6 +128,13 @@ fn random_model(seed: Int, content_at: Few, allows_moves: Bool, allows_trades: B
   Model { capacities, links, homes, taste: seed, content_at, allows_moves, allows_trades }
 }
 
+// About a third of the agents stay unlimited.
+fn Model.with_reaches(self) -> Model {
+  var rng = random.stream(@taste, 1)
+  limits: [Int?] = [none, none, none, 0, 1, 1, 2, 3, Int.max_value()]
+  Model { ..self, reaches: @homes.map(_ => limits[rng.below(limits.size)]) }
+}
+
 // `states` has the model before each move so far, including this one.
 fn expect_recorded(relocation: Relocation, states: [Model], after: Model) {
   agent = relocation.agent
@@ -120,6 +154,7 @@ fn replay(take world: Model, seed: Int) -> List<Move> {
     content_at: F64(model.content_at),
     allows_moves: model.allows_moves,
     allows_trades: model.allows_trades,
+    reach: reach(_, model.reaches),
   }
 
   start = Population(Places(model.capacities, model.links), agents, model.homes)
@@ -175,6 +210,25 @@ test "every step agrees with the model" (
   allows_trades: Bool,
 ) {
   _ = replay(random_model(seed, content_at, allows_moves, allows_trades), seed)
+}
+
+test "every step agrees with the model when reaches differ" (
+  seed: Int,
+  content_at: Few,
+  allows_moves: Bool,
+  allows_trades: Bool,
+) {
+  _ = replay(random_model(seed, content_at, allows_moves, allows_trades).with_reaches(), seed)
+}
+
+test "every distance agrees with the model" (seed: Int) {
+  model = random_model(seed, 0, true, true)
+  places = Places(model.capacities, model.links)
+  for from in 0..places.count() {
+    for to in 0..places.count() {
+      expect places.distance(from, to) == model.links_between(from, to)
+    }
+  }
 }
 
 test "the model's worlds have plenty of moves, trades and chains" {
