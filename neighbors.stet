@@ -10,6 +10,7 @@ import ./places
 import ./population
 import ./rules
 import ./simulation
+import ./town
 
 pub type PlaceId = places.PlaceId
 pub type Places = places.Places
@@ -27,6 +28,7 @@ pub type LinkCount = rules.LinkCount
 pub type Rules<Agent: Owned> = rules.Rules<Agent>
 
 pub type Simulation<Agent: Owned> = simulation.Simulation<Agent>
+pub type Choice = town.Choice
 pub type Outcome = simulation.Outcome
 pub type Move = history.Move
 pub type Relocation = history.Relocation

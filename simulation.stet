@@ -6,7 +6,7 @@ import ./places { PlaceId, is_rising }
 import ./population { AgentId, Change, Population }
 import ./rules { Rules, Score }
 import ./seeds
-import ./town { Town }
+import ./town { Choice, Town }
 
 pub type Outcome = settled | out_of_moves
 
@@ -47,12 +47,13 @@ pub fn Simulation.new(
   take population: Population<Agent>,
   take rules: Rules<Agent>,
   seed: Int,
+  choice: Choice = :random,
 ) -> Simulation<Agent> {
   claim identical(result.population(), old population) and identical(result.town.rules, old rules)
   claim result.moves.is_empty()
 
   unsettled_by = List<MoveId?>.filled(population.homes.size, none)
-  town = Town(population, rules)
+  town = Town(population, rules, choice)
   spec start = town.population
   Simulation {
     town,

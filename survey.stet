@@ -123,6 +123,12 @@ internal fn Survey.widen_to(edit self, limit: Int) {
   while @radius < limit and not @ring.is_empty() { @widen() }
 }
 
+// Finds the nearest of some places, if there's a route to any.
+internal fn Survey.widen_to_any(edit self, targets: Set<PlaceId>) {
+  if targets.any(place => @distances.has(place)) { return }
+  while not @ring.is_empty() and not @ring.any(place => targets.has(place)) { @widen() }
+}
+
 // Whether a place is at most `limit` links away. That's the same in either direction.
 internal fn Survey.is_within(edit self, place: PlaceId, limit: Int) -> Bool {
   claim result == @places.is_within(@origin, place, limit)

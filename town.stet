@@ -1,7 +1,7 @@
 // A population under its rules, with the scores and vacancies kept up to date so that a permitted
 // change is quick to find.
 
-part proofs/town
+part choices, proofs/town
 
 import random { Rng }
 import ./places { PlaceId, is_rising }
@@ -12,6 +12,7 @@ import ./survey { Survey }
 internal type Town<Agent: Owned> {
   pub readonly population: Population<Agent>,
   pub readonly rules: Rules<Agent>,
+  choice: Choice,
   pub readonly scores: List<Score>,
   pub readonly discontented: Set<AgentId>,
   vacancies: Set<PlaceId>,
@@ -46,7 +47,11 @@ spec fn lists_the_discontented(listed: Set<AgentId>, scores: [Score], content_at
   }
 }
 
-internal fn Town.new(take population: Population<Agent>, take rules: Rules<Agent>) -> Town<Agent> {
+internal fn Town.new(
+  take population: Population<Agent>,
+  take rules: Rules<Agent>,
+  choice: Choice = :random,
+) -> Town<Agent> {
   claim identical(result.population, old population) and identical(result.rules, old rules)
 
   var scores = List<Score>(), discontented = Set<AgentId>(), vacancies = Set<PlaceId>()
@@ -65,7 +70,17 @@ internal fn Town.new(take population: Population<Agent>, take rules: Rules<Agent
 
   disturbed_at = List.filled(population.places.count(), 0)
   stuck_at = List.filled(scores.size, -1)
-  Town { population, rules, scores, discontented, vacancies, time: 0, disturbed_at, stuck_at }
+  Town {
+    population,
+    rules,
+    choice,
+    scores,
+    discontented,
+    vacancies,
+    time: 0,
+    disturbed_at,
+    stuck_at,
+  }
 }
 
 // Gives the same answer as the rules do, without working out again what's already known. Late in a
@@ -173,32 +188,6 @@ fn Town.candidate(self, agent: AgentId, index: Int) -> Change {
   if index < @move_count() { return Change { agent, to: @vacancies.key_at(index) } }
   partner = @discontented.key_at(index - @move_count())
   Change { agent, to: @population.homes[partner], partner }
-}
-
-// Picks one of an agent's permitted changes, each equally likely.
-fn Town.pick(self, agent: AgentId, edit rng: Rng) -> Change? {
-  claim if result is some(change) {
-    @rules.is_permitted(@population, change)
-  } else {
-    @is_stuck(agent)
-  }
-
-  if not @discontented.has(agent) { return none }
-
-  var survey = Survey(@population.places, @population.homes[agent])
-
-  // A few guesses usually find one. Only an agent with few options or none pays to list them all.
-  // But the guesses are from the whole map, so nearly all would be beyond a short reach.
-  if @rules.reach_of(@population, agent) is :unlimited {
-    count = @candidate_count()
-    for _ in 0..count / 8 {
-      guess = @candidate(agent, rng.below(count))
-      if @permits(guess, edit survey) { return guess }
-    }
-  }
-
-  options = @options(agent, edit survey)
-  if options.is_empty() { none } else { options[rng.below(options.size)] }
 }
 
 // Picks a change for an agent's turn, and remembers it if there's none.

@@ -1,8 +1,8 @@
 // Replays generated runs on a slow, plain model that uses nothing of the package's.
 
 import neighbors {
-  Baseline, Change, Clustering, Comparison, Move, Places, Population, Reach, Relocation, Rules,
-  Score, Seats, Simulation, Sorting, Surroundings,
+  Baseline, Change, Choice, Clustering, Comparison, Move, Places, Population, Reach, Relocation,
+  Rules, Score, Seats, Simulation, Sorting, Surroundings,
 }
 import random
 
@@ -18,6 +18,7 @@ data Model {
   allows_trades: Bool,
   // Each agent's limit, in links. Those past the end of the list have none either.
   reaches: List<Int?> = [],
+  choice: Choice = :random,
 }
 
 // An arbitrary score from 0 to 3, which depends on everything that it's shown and on its order.
@@ -111,6 +112,24 @@ fn Model.all_changes(self) -> List<Change> {
   changes
 }
 
+// An agent takes one of the permitted changes that rank lowest.
+fn Model.rank(self, change: Change) -> (Bool, Int, Int) {
+  after = @after(change)
+  score = after.score(change.agent).to_int() else panic("a whim is a whole number")
+  length = @links_between(@homes[change.agent], change.to) else Int.max_value()
+  match @choice {
+    :random => (false, 0, 0)
+    :best => (false, -score, length)
+    :nearest => (not after.is_content(change.agent), length, -score)
+  }
+}
+
+fn Model.favorites(self, agent: Int) -> List<Change> {
+  options = @all_changes().filter(change => change.agent == agent and @permits(change))
+  lowest = options.map(change => @rank(change)).min()
+  options.filter(change => @rank(change) == lowest)
+}
+
 // The world is drawn from a seed, since generated lists would mostly leave it nearly empty.
 fn random_model(seed: Int, content_at: Few, allows_moves: Bool, allows_trades: Bool) -> Model {
   var rng = random.new(seed)
@@ -126,6 +145,29 @@ fn random_model(seed: Int, content_at: Few, allows_moves: Bool, allows_trades: B
 
   rng.shuffle(edit homes)
   Model { capacities, links, homes, taste: seed, content_at, allows_moves, allows_trades }
+}
+
+// This is a wider and emptier world, with long routes and usually some islands.
+fn roomy_model(seed: Int, content_at: Few) -> Model {
+  var rng = random.new(seed)
+  count = rng.between(10, 60)
+  capacities = List.filled_by(count, _ => rng.below(3))
+  links = List.filled_by(count + rng.below(count), _ => (rng.below(count), rng.below(count)))
+  var homes = List<Int>()
+  for place, capacity in capacities {
+    for _ in 0..capacity { homes.push(place) }
+  }
+
+  homes = rng.sample(homes, min(homes.size, 6))
+  Model {
+    capacities,
+    links,
+    homes,
+    taste: seed,
+    content_at,
+    allows_moves: true,
+    allows_trades: true,
+  }
 }
 
 // About a third of the agents stay unlimited.
@@ -145,20 +187,27 @@ fn expect_recorded(relocation: Relocation, states: [Model], after: Model) {
   expect relocation.score_after == after.score(agent)
 }
 
+fn Model.rules(self) -> Rules<Int> {
+  Rules<Int> {
+    score: score(_, _, @taste),
+    content_at: F64(@content_at),
+    allows_moves: @allows_moves,
+    allows_trades: @allows_trades,
+    reach: reach(_, @reaches),
+  }
+}
+
+fn Model.population(self) -> Population<Int> {
+  Population(Places(@capacities, @links), List.filled_by(@homes.size, agent => agent), @homes)
+}
+
 // Takes a few steps in both the package and the model, and returns the moves.
 fn replay(take world: Model, seed: Int) -> List<Move> {
   var model = world, states = List<Model>()
   agents = List.filled_by(model.homes.size, agent => agent)
-  rules = Rules<Int> {
-    score: score(_, _, model.taste),
-    content_at: F64(model.content_at),
-    allows_moves: model.allows_moves,
-    allows_trades: model.allows_trades,
-    reach: reach(_, model.reaches),
-  }
-
-  start = Population(Places(model.capacities, model.links), agents, model.homes)
-  var simulation = Simulation(start, rules, seed)
+  rules = model.rules()
+  start = model.population()
+  var simulation = Simulation(start, rules, seed, model.choice)
   for change in model.all_changes() { expect rules.permits(start, change) == model.permits(change) }
 
   for _ in 0..12 {
@@ -172,6 +221,7 @@ fn replay(take world: Model, seed: Int) -> List<Move> {
     expect (step is none) == is_settled
     move = step else break
     expect model.permits(move.change())
+    expect model.favorites(move.mover.agent).has(move.change())
     after = model.after(move.change())
     states.push(model)
     expect_recorded(move.mover, states, after)
@@ -212,13 +262,44 @@ test "every step agrees with the model" (
   _ = replay(random_model(seed, content_at, allows_moves, allows_trades), seed)
 }
 
-test "every step agrees with the model when reaches differ" (
+test "every step agrees with the model when reaches differ, however agents choose" (
+  choice: Choice,
   seed: Int,
   content_at: Few,
   allows_moves: Bool,
   allows_trades: Bool,
 ) {
-  _ = replay(random_model(seed, content_at, allows_moves, allows_trades).with_reaches(), seed)
+  model = random_model(seed, content_at, allows_moves, allows_trades).with_reaches()
+  _ = replay(Model { ..model, choice }, seed)
+}
+
+test "every step agrees with the model on a roomy map" (
+  seed: Int,
+  choice: Choice,
+  has_reaches: Bool,
+) {
+  model = Model { ..roomy_model(seed, 3), choice }
+  _ = replay(if has_reaches { model.with_reaches() } else { model }, seed)
+}
+
+test "every option that ties in the model is taken for some seed" (
+  seed: Int,
+  choice: Choice,
+  is_roomy: Bool,
+) {
+  world = if is_roomy { roomy_model(seed, 3) } else { random_model(seed, 3, true, true) }
+  model = Model { ..world.with_reaches(), choice }
+  (start, rules) = (model.population(), model.rules())
+  var untaken = Set.of(start.agents.flat_map(agent => model.favorites(agent)))
+
+  // No option has less than one chance in 500.
+  for attempt in 0..20_000 {
+    if untaken.is_empty() { break }
+    var simulation = Simulation(start, rules, attempt, choice)
+    untaken.swap_remove((try simulation.step()).change())
+  }
+
+  expect untaken.is_empty()
 }
 
 test "every distance agrees with the model" (seed: Int) {
