@@ -141,6 +141,12 @@ internal spec fn Rules.permits_nothing(self, population: Population<Agent>) -> B
   every change: Change { not @is_permitted(population, change) }
 }
 
+internal spec fn Rules.holds_back(self, population: Population<Agent>, agent: AgentId) -> Bool {
+  (every change: Change {
+    if change.agent == agent { not @is_permitted(population, change) }
+  }) and any change: Change { change.agent == agent and @is_agreed(population, change) }
+}
+
 internal spec fn Rules.is_permitted(self, population: Population<Agent>, change: Change) -> Bool {
   @is_agreed(population, change) and @is_in_reach(population, change)
 }

@@ -89,6 +89,22 @@ pub fn Simulation.discontented(self) -> List<AgentId> {
   @town.discontented.keys().sorted()
 }
 
+// The agents who have no permitted move or trade, but would have one if everybody's reach were
+// unlimited. They're in rising order.
+pub fn Simulation.held_back(self) -> List<AgentId> {
+  claim is_rising(result)
+  claim every agent: AgentId {
+    result.has(agent) == @town.rules.holds_back(@population(), agent)
+  }
+
+  var held = List<AgentId>(), guesses = copy @rng
+  for agent in @discontented() {
+    if @town.is_held_back(agent, edit guesses) { held.push(agent) }
+  }
+
+  held
+}
+
 // Whether no permitted move or trade remains.
 pub fn Simulation.is_settled(self) -> Bool {
   claim result == @town.rules.permits_nothing(@population())

@@ -72,6 +72,7 @@ test "only the seed decides a run, however it's split up or watched" (seed: Int)
   for _ in 0..4 {
     _ = split.run(3)
     _ = split.is_settled()
+    _ = split.held_back()
   }
 
   expect split.moves == whole.moves and other.moves != whole.moves

@@ -232,6 +232,38 @@ internal fn Town.is_settled(self, waiting: [AgentId], rng: Rng) -> Bool {
   true
 }
 
+// Whether an agent has no permitted change, but would have one if everybody's reach were unlimited.
+// The generator only affects how soon that's known.
+internal fn Town.is_held_back(self, agent: AgentId, edit rng: Rng) -> Bool {
+  claim result == @rules.holds_back(@population, agent)
+
+  if not @discontented.has(agent) { return false }
+
+  var survey = Survey(@population.places, @population.homes[agent])
+  @guess(agent, edit survey, edit rng) is none
+    and @options(agent, edit survey).is_empty()
+    and @is_tempted(agent, edit rng)
+}
+
+// Whether an agent would have a permitted change if everybody's reach were unlimited.
+fn Town.is_tempted(self, agent: AgentId, edit rng: Rng) -> Bool {
+  claim result == any change: Change {
+    change.agent == agent and @rules.is_agreed(@population, change)
+  }
+
+  // Guessing first avoids going through the same useless places for every agent.
+  count = @candidate_count()
+  for _ in 0..count / 8 {
+    if @agrees_to(@candidate(agent, rng.below(count))) { return true }
+  }
+
+  for index in 0..count {
+    if @agrees_to(@candidate(agent, index)) { return true }
+  }
+
+  false
+}
+
 // Makes a change, and returns the agents who were content before it and now aren't.
 internal fn Town.apply(edit self, change: Change) -> List<AgentId> {
   proved require @rules.is_permitted(@population, change)

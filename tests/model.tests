@@ -112,6 +112,14 @@ fn Model.all_changes(self) -> List<Change> {
   changes
 }
 
+fn Model.has_option(self, agent: Int) -> Bool {
+  @all_changes().any(change => change.agent == agent and @permits(change))
+}
+
+fn Model.is_held_back(self, agent: Int) -> Bool {
+  not @has_option(agent) and Model { ..self, reaches: [] }.has_option(agent)
+}
+
 // An agent takes one of the permitted changes that rank lowest.
 fn Model.rank(self, change: Change) -> (Bool, Int, Int) {
   after = @after(change)
@@ -214,6 +222,7 @@ fn replay(take world: Model, seed: Int) -> List<Move> {
     expect simulation.population().homes == model.homes
     expect simulation.scores() == agents.map(agent => model.score(agent))
     expect simulation.discontented() == agents.filter(agent => not model.is_content(agent))
+    expect simulation.held_back() == agents.filter(agent => model.is_held_back(agent))
     is_settled = not model.all_changes().any(change => model.permits(change))
     expect simulation.is_settled() == is_settled
 
@@ -322,6 +331,19 @@ test "the model's worlds have plenty of moves, trades and chains" {
   expect moves.count(move => move.partner is not none) > 100
   expect moves.count(move => not move.unsettled.is_empty()) > 100
   expect moves.count(move => move.prompted_by() is not none) > 100
+}
+
+test "with reaches, the model's worlds still have moves and trades, and hold many back" {
+  var moves = List<Move>(), held_back = 0
+  for seed in 0..300 {
+    model = random_model(seed, 2, true, true).with_reaches()
+    moves.extend(replay(model, seed))
+    held_back += Simulation(model.population(), model.rules(), seed).held_back().size
+  }
+
+  expect moves.count(move => move.partner is none) > 100
+  expect moves.count(move => move.partner is not none) > 30
+  expect held_back > 100
 }
 
 fn Model.are_neighbors(self, a: Int, b: Int) -> Bool {

@@ -43,6 +43,7 @@ test "best takes the nearer of two top scores, and nearest the first that's enou
 test "if nowhere is enough, nearest takes the nearest gain" (seed: Int) {
   simulation = settled(row_of_seven(:unlimited), 10.0, seed, :nearest)
   expect stops(simulation) == [1, 2, 4] and simulation.discontented() == [0]
+  expect simulation.held_back().is_empty()
 }
 
 test "best takes the best in reach" (seed: Int) {
@@ -56,11 +57,13 @@ test "a reach is counted afresh after each move, and a short one stops at a dip"
 ) {
   simulation = settled(row_of_seven(:links(1)), 9.0, seed, choice)
   expect stops(simulation) == [1, 2] and simulation.discontented() == [0]
+  expect simulation.held_back() == [0]
 }
 
 test "an agent with a reach of 0 stays put" (seed: Int, choice: Choice) {
   simulation = settled(row_of_seven(:links(0)), 9.0, seed, choice)
   expect stops(simulation).is_empty() and simulation.discontented() == [0]
+  expect simulation.held_back() == [0]
 }
 
 // The agents at the two ends would like each other's places.
@@ -80,8 +83,9 @@ test "a trade has to be within the reach of both, whichever is named first" {
   expect rules(1.0).permits(would_be_traders(:links(2)), trade)
 }
 
-test "a partner's short reach stops a trade" (seed: Int, choice: Choice) {
-  expect settled(would_be_traders(:links(1)), 1.0, seed, choice).moves.is_empty()
+test "a partner's short reach stops a trade, and holds both back" (seed: Int, choice: Choice) {
+  stopped = settled(would_be_traders(:links(1)), 1.0, seed, choice)
+  expect stopped.moves.is_empty() and stopped.held_back() == [0, 2]
   expect settled(would_be_traders(:links(2)), 1.0, seed, choice).population().homes == [2, 1, 0]
 }
 
@@ -134,7 +138,9 @@ test "an agent that was stuck passes a full place to take one that opens in reac
     Agent { scores: [0.0, 0.0, 0.0, 1.0], reach: :links(1) },
   ]
 
-  expect settled(row(agents, [0, 1, 2]), 1.0, seed, choice).moves.map(move => move.change())
+  start = row(agents, [0, 1, 2])
+  expect Simulation(start, rules(1.0), seed, choice).held_back().is_empty()
+  expect settled(start, 1.0, seed, choice).moves.map(move => move.change())
     == [Change { agent: 2, to: 3 }, Change { agent: 0, to: 2 }]
 }
 
