@@ -1,25 +1,46 @@
 // Times a large checkerboard. The arguments are its side, the percentage of cells that are filled,
-// and the percentage of like neighbors that an agent wants.
+// and the percentage of like neighbors that an agent wants. A way of choosing may follow, and then
+// a reach.
 
 import neighbors {
-  Baseline, Clustering, Places, Population, Rules, Score, Simulation, Surroundings,
+  Baseline, Choice, Clustering, Places, Population, Reach, Rules, Score, Simulation, Surroundings,
 }
 
 fn like_share(group: Int, around: Surroundings<Int>) -> Score {
   around.share(other => other == group) else 0.0
 }
 
+fn same_for_all(_group: Int, reach: Reach) -> Reach { reach }
+
+fn usage() -> u8 {
+  Log.line("give a side, a percentage filled and a percentage wanted, as in: 300 90 30")
+  Log.line("random, best or nearest may follow, and then a reach, as in: 300 90 30 best 3")
+  2
+}
+
 fn main() -> u8 {
-  [side, filled, wanted] = Env.args().filter_map(arg => Size.of(try arg.to_int())) else {
-    Log.line("give a side, a percentage filled and a percentage wanted, as in: 300 90 30")
-    return 2
+  args = Env.args()
+  [side, filled, wanted] =
+    args.first_items(3).filter_map(arg => Size.of(try arg.to_int())) else return usage()
+  var choice = Choice.random, reach = Reach.unlimited
+  if args.size > 3 {
+    choice = Choice.all.first_where(each => args[3] == each.name) else return usage()
+  }
+
+  if args.size > 4 {
+    reach = :links(Size.of(args[4].to_int() else return usage()) else return usage())
   }
 
   began = Clock.monotonic()
   agents = List.filled_by(side * side * filled / 100, index => index % 2)
   start = Population.scattered(Places.grid(side, side, wraps: true), agents, 1)
-  rules = Rules<Int> { score: like_share, content_at: F64(wanted) / 100.0 }
-  var simulation = Simulation(start, rules, 1)
+  rules = Rules<Int> {
+    score: like_share,
+    content_at: F64(wanted) / 100.0,
+    reach: same_for_all(_, reach),
+  }
+
+  var simulation = Simulation(start, rules, 1, choice)
   built = Clock.monotonic()
   Console.print("{agents.size} agents placed in {(built - began).ms()} ms")
 
@@ -29,7 +50,11 @@ fn main() -> u8 {
   Console.print("{outcome} after {simulation.moves.size} moves in {(ran - built).ms()} ms")
   Console.print("{chains.size} chains, {simulation.discontented().size} still discontented")
 
+  held_back = simulation.held_back()
+  asked = Clock.monotonic()
+  Console.print("{held_back.size} found to be held back in {(asked - ran).ms()} ms")
+
   _ = Clustering.of(simulation.population(), group => group, Baseline { shuffles: 19 })
-  Console.print("19 shuffles measured in {(Clock.monotonic() - ran).ms()} ms")
+  Console.print("19 shuffles measured in {(Clock.monotonic() - asked).ms()} ms")
   0
 }

@@ -1,0 +1,86 @@
+// With a short reach, or a satisfying place nearby under nearest, the size of the board shouldn't
+// matter to a turn.
+
+import neighbors {
+  Choice, Places, Population, Reach, Rules, Score, Simulation, Sorting, Surroundings,
+}
+
+fn same_for_all(_agent: Int, reach: Reach) -> Reach { reach }
+
+fn like_share(group: Int, around: Surroundings<Int>) -> Score {
+  around.share(other => other == group) else 0.0
+}
+
+fn settle_large_board(choice: Choice, reach: Reach) {
+  side = 300
+  agents = List.filled_by(81_000, index => index % 2)
+  start = Population.scattered(Places.grid(side, side), agents, 1)
+  rules = Rules<Int> { score: like_share, content_at: 0.5, reach: same_for_all(_, reach) }
+
+  began = Clock.monotonic()
+  var simulation = Simulation(start, rules, 1, choice)
+  if simulation.run(10 * agents.size) != :settled { panic("{choice} didn't settle") }
+  taken = Clock.monotonic() - began
+  if taken > 10s { panic("{choice} took {taken}") }
+
+  sorting = Sorting.of(simulation.population(), group => group)
+  share = F64(sorting.like_pairs) / F64(sorting.neighbor_pairs)
+  if (share - 0.8).abs() > 0.02 { panic("{choice} left {share} of the pairs alike") }
+
+  :links(limit) = reach else return
+  for move in simulation.moves {
+    (from, to) = (move.mover.from, move.mover.to)
+    length = max((from % side - to % side).abs(), (from / side - to / side).abs())
+    if length > limit { panic("a move was {length} links long") }
+  }
+}
+
+// Agent 0 wants company, and agent 1 wants none. Neither ever has to go far.
+fn chase(agent: Int, around: Surroundings<Int>) -> Score {
+  F64(if agent == 0 { around.neighbors.size } else { 1 - around.neighbors.size })
+}
+
+// Each short run also asks whether it's settled. Returns none if the time runs out.
+fn time_chase(start: Population<Int>, choice: Choice, reach: Reach, limit: Duration) -> Duration? {
+  rules = Rules<Int> { score: chase, content_at: 1.0, reach: same_for_all(_, reach) }
+  var simulation = Simulation(start, rules, 1, choice)
+  began = Clock.monotonic()
+  for _ in 0..5000 {
+    if simulation.run(1) == :settled { panic("the chase ended") }
+    if Clock.monotonic() - began > limit { return none }
+  }
+
+  Clock.monotonic() - began
+}
+
+fn two_on_a_board(side: Size) -> Population<Int> {
+  Population<Int>(Places.grid(side, side, wraps: true), [0, 1], [0, 1])
+}
+
+const nearby_ways: [(Choice, Reach)] = [
+  (:random, :links(3)),
+  (:best, :links(3)),
+  (:nearest, :links(3)),
+  (:nearest, :links(1_000_000)),
+  (:nearest, :unlimited),
+]
+
+fn main() -> u8 {
+  settle_large_board(:random, :links(3))
+  settle_large_board(:nearest, :unlimited)
+
+  (small, large) = (two_on_a_board(20), two_on_a_board(1000))
+  var is_slow = false
+  for (choice, reach) in nearby_ways {
+    plain = time_chase(small, choice, reach, 1m) else panic("a small board was slow")
+
+    // The margin allows for a busy machine.
+    limit = plain * 10 + 500ms
+    if time_chase(large, choice, reach, limit) is none {
+      Log.line("{choice} with {reach} took over {limit} on a million places, and {plain} on 400")
+      is_slow = true
+    }
+  }
+
+  if is_slow { 1 } else { 0 }
+}
