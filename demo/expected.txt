@@ -51,3 +51,9 @@ The longest chain:
   136: agent 607 moved to place 407 because of move 130
   137: agent 524 moved to place 515 because of move 135, which unsettled [546]
   138: agent 546 moved to place 574 because of move 137
+
+From the same start     moves   mean links   pairs alike   held back
+random, anywhere          139         16.7          0.75           0
+best, anywhere            106         14.2          0.78           0
+nearest, anywhere         108          2.2          0.69           0
+random, next door          59          1.0          0.57          53

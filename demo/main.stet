@@ -1,8 +1,9 @@
 // Schelling's checkerboard. Everyone would be content in a minority of one in three, and the town
-// divides anyway.
+// divides anyway. How much depends on how far they go, and how they choose.
 
 import neighbors {
-  Clustering, Comparison, Move, Places, Population, Rules, Score, Simulation, Surroundings,
+  Choice, Clustering, Comparison, Move, Places, Population, Reach, Rules, Score, Simulation,
+  Sorting, Surroundings,
 }
 
 const columns = 48
@@ -18,6 +19,8 @@ table Household | mark: Str {
 fn like_share(me: Household, around: Surroundings<Household>) -> Score {
   around.share(other => other == me) else 0.0
 }
+
+fn next_door(_me: Household) -> Reach { :links(1) }
 
 fn main() {
   households = List.filled_by(690, index => Household.all[index % 2])
@@ -39,6 +42,29 @@ fn main() {
     Console.print("\nThe longest chain:")
     for id in longest.moves { Console.print("  {id}: {describe(simulation.moves[id])}") }
   }
+
+  Console.print("\nFrom the same start     moves   mean links   pairs alike   held back")
+  for choice in Choice.all { print_run("{choice.name}, anywhere", start, rules, choice) }
+  print_run("random, next door", start, Rules { ..rules, reach: next_door }, :random)
+}
+
+fn print_run(title: Str, start: Population<Household>, rules: Rules<Household>, choice: Choice) {
+  var simulation = Simulation(start, rules, seed, choice)
+  outcome = simulation.run(max_moves: 10_000)
+  links = simulation.moves.sum(move => {
+    start.places.distance(move.mover.from, move.mover.to) else panic("a board has no islands")
+  })
+
+  sorting = Sorting.of(simulation.population(), household => household)
+  cells = [
+    title.pad_end(20),
+    "{simulation.moves.size}".pad_start(9),
+    (F64(links) / F64(simulation.moves.size)).to_fixed(1).pad_start(13),
+    (F64(sorting.like_pairs) / F64(sorting.neighbor_pairs)).to_fixed(2).pad_start(14),
+    "{simulation.held_back().size}".pad_start(12),
+  ]
+
+  Console.print(cells.join("") + if outcome == :settled { "" } else { "   (not settled)" })
 }
 
 fn print_map(title: Str, town: Population<Household>) {
