@@ -42,7 +42,9 @@ fn Town.pick(self, agent: AgentId, edit rng: Rng) -> Change? {
 fn Town.guess(self, agent: AgentId, edit survey: Survey, edit rng: Rng) -> Change? {
   proved require is_from_home(survey, @population, agent)
   claim is_from_home(survey, @population, agent)
-  claim if result is some(change) { @rules.is_permitted(@population, change) }
+  claim if result is some(change) {
+    change.agent == agent and @rules.is_permitted(@population, change)
+  }
 
   // The guesses are from the whole map, so nearly all would be beyond a short reach.
   if @rules.reach_of(@population, agent) is not :unlimited { return none }

@@ -121,6 +121,11 @@ internal fn Survey.widen_to(edit self, limit: Int) {
   }
 
   while @radius < limit and not @ring.is_empty() { @widen() }
+  prove every place: PlaceId {
+    if @places.is_within(@origin, place, limit) { @distances.has(place) }
+  } by {
+    @settles(place, limit)
+  }
 }
 
 // Finds the nearest of some places, if there's a route to any.
@@ -135,6 +140,9 @@ internal fn Survey.is_within(edit self, place: PlaceId, limit: Int) -> Bool {
   claim result == @places.is_within(place, @origin, limit)
 
   while @radius < limit and not @distances.has(place) and not @ring.is_empty() { @widen() }
+  proof @settles(place, limit)
+  proof runs_both_ways(@places, @origin, place, limit)
+  proof runs_both_ways(@places, place, @origin, limit)
   @distances.get(place) is some(distance) and distance <= limit
 }
 

@@ -153,24 +153,39 @@ fn Town.options_in(self, agent: AgentId, area: [PlaceId], edit survey: Survey) -
   proved require is_from_home(survey, @population, agent)
   proved require every place in area { place < @disturbed_at.size }
   claim is_from_home(survey, @population, agent)
-  claim every change: Change {
-    result.has(change)
-      == (change.agent == agent
-        and area.has(change.to)
-        and @rules.is_permitted(@population, change))
+  claim @lists_options_in(result, agent, area)
+  claim every change in result {
+    change.agent == agent and @rules.is_permitted(@population, change)
   }
 
   var found = List<Change>()
-  for to in area {
+  for done, to in area {
+    invariant @lists_options_in(found, agent, area[..done])
+
     move = Change { agent, to }
     if @permits(move, edit survey) { found.push(move) }
-    for partner in @population.occupants[to] {
+    for at, partner in @population.occupants[to] {
+      invariant @lists_options_in(found, agent, area[..done])
+      invariant if @rules.is_permitted(@population, move) { found.has(move) }
+      invariant every earlier in @population.occupants[to][..at] {
+        trade = Change { agent, to, partner: earlier }
+        if @rules.is_permitted(@population, trade) { found.has(trade) }
+      }
+
       trade = Change { agent, to, partner }
       if @scores[partner] < @rules.content_at and @permits(trade, edit survey) { found.push(trade) }
     }
   }
 
   found
+}
+
+spec fn Town.lists_options_in(self, found: [Change], agent: AgentId, area: [PlaceId]) -> Bool {
+  every change: Change {
+    if change.agent == agent and area.has(change.to) and @rules.is_permitted(@population, change) {
+      found.has(change)
+    }
+  }
 }
 
 // An agent's candidates are a move to each vacancy, and then a trade with each discontented agent.
@@ -240,9 +255,14 @@ internal fn Town.is_held_back(self, agent: AgentId, edit rng: Rng) -> Bool {
   if not @discontented.has(agent) { return false }
 
   var survey = Survey(@population.places, @population.homes[agent])
-  @guess(agent, edit survey, edit rng) is none
-    and @options(agent, edit survey).is_empty()
-    and @is_tempted(agent, edit rng)
+  option = @guess(agent, edit survey, edit rng) else @options(agent, edit survey).first()
+  prove if option is some(change) {
+    change.agent == agent and @rules.is_permitted(@population, change)
+  } else {
+    @is_stuck(agent)
+  }
+
+  option is none and @is_tempted(agent, edit rng)
 }
 
 // Whether an agent would have a permitted change if everybody's reach were unlimited.
@@ -258,7 +278,17 @@ fn Town.is_tempted(self, agent: AgentId, edit rng: Rng) -> Bool {
   }
 
   for index in 0..count {
+    invariant every earlier in 0..index {
+      not @rules.is_agreed(@population, @candidate(agent, earlier))
+    }
+
     if @agrees_to(@candidate(agent, index)) { return true }
+  }
+
+  prove every change: Change {
+    if change.agent == agent { not @rules.is_agreed(@population, change) }
+  } by {
+    if @rules.is_agreed(@population, change) { @is_a_candidate(change) }
   }
 
   false

@@ -14,6 +14,34 @@ proof fn within_more(places: Places, from: PlaceId, to: PlaceId, limit: Int, mor
   }
 }
 
+proof fn runs_both_ways(places: Places, from: PlaceId, to: PlaceId, limit: Int) {
+  decreases limit
+  claim if places.is_within(from, to, limit) { places.is_within(to, from, limit) }
+
+  if places.is_within(from, to, limit)
+      and from != to
+      and places.links[to].first_where(last => places.is_within(from, last, limit - 1))
+        is some(last) {
+    runs_both_ways(places, from, last, limit - 1)
+    starts_next_door(places, to, last, from, limit - 1)
+  }
+}
+
+proof fn starts_next_door(places: Places, from: PlaceId, next: PlaceId, to: PlaceId, limit: Int) {
+  require from < places.links.size
+    and places.links[from].has(next)
+    and places.is_within(next, to, limit)
+  decreases limit
+  claim places.is_within(from, to, limit + 1)
+
+  if next == to {
+    prove places.links[to].has(from) and places.is_within(from, from, limit)
+  } else if places.links[to].first_where(last => places.is_within(next, last, limit - 1))
+      is some(last) {
+    starts_next_door(places, from, next, last, limit - 1)
+  }
+}
+
 proof fn Survey.next_ring(self, place: PlaceId) {
   claim @places.is_within(@origin, place, @radius + 1)
     == (@distances.has(place) or any inner in @ring { @places.links[inner].has(place) })

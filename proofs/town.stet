@@ -3,7 +3,7 @@
 part of town
 
 proof fn Town.is_a_candidate(self, change: Change) {
-  require @rules.is_permitted(@population, change)
+  require @rules.is_agreed(@population, change)
   claim any index in 0..@candidate_count() { @candidate(change.agent, index) == change }
 
   // Its index comes from the position of the partner, or of the vacancy, in its set.
