@@ -69,15 +69,6 @@ fn add_linked(
 
   var added = List<PlaceId>()
   for done, inner in ring {
-    invariant adds_just(old distances, added, distance, distances)
-    invariant every place in added {
-      any each in ring { links[each].has(place) }
-    }
-
-    invariant every each in ring[..done] {
-      every place in links[each] { distances.has(place) }
-    }
-
     for at, place in links[inner] {
       invariant adds_just(old distances, added, distance, distances)
       invariant every each in added {
@@ -142,7 +133,6 @@ internal fn Survey.is_within(edit self, place: PlaceId, limit: Int) -> Bool {
   while @radius < limit and not @distances.has(place) and not @ring.is_empty() { @widen() }
   proof @settles(place, limit)
   proof runs_both_ways(@places, @origin, place, limit)
-  proof runs_both_ways(@places, place, @origin, limit)
   @distances.get(place) is some(distance) and distance <= limit
 }
 

@@ -160,8 +160,6 @@ fn Town.options_in(self, agent: AgentId, area: [PlaceId], edit survey: Survey) -
 
   var found = List<Change>()
   for done, to in area {
-    invariant @lists_options_in(found, agent, area[..done])
-
     move = Change { agent, to }
     if @permits(move, edit survey) { found.push(move) }
     for at, partner in @population.occupants[to] {

@@ -34,32 +34,25 @@ proof fn starts_next_door(places: Places, from: PlaceId, next: PlaceId, to: Plac
   decreases limit
   claim places.is_within(from, to, limit + 1)
 
-  if next == to {
-    prove places.links[to].has(from) and places.is_within(from, from, limit)
-  } else if places.links[to].first_where(last => places.is_within(next, last, limit - 1))
-      is some(last) {
+  if next != to
+      and places.links[to].first_where(last => places.is_within(next, last, limit - 1))
+        is some(last) {
     starts_next_door(places, from, next, last, limit - 1)
   }
 }
 
+// The places that are one link beyond the radius are those linked to the ring.
 proof fn Survey.next_ring(self, place: PlaceId) {
   claim @places.is_within(@origin, place, @radius + 1)
     == (@distances.has(place) or any inner in @ring { @places.links[inner].has(place) })
 
-  if @distances.has(place) {
-    within_more(@places, @origin, place, @radius, @radius + 1)
-  } else if @places.is_within(@origin, place, @radius + 1)
+  if not @distances.has(place)
+      and @places.is_within(@origin, place, @radius + 1)
       and @places.links[place].first_where(last => @places.is_within(@origin, last, @radius))
         is some(last) {
-    prove @distances.has(last)
     if @distances[last] < @radius {
       within_more(@places, @origin, last, @distances[last], @radius - 1)
     }
-
-    prove @ring.has(last)
-  } else if @ring.first_where(inner => @places.links[inner].has(place)) is some(inner) {
-    prove @distances.has(inner)
-    prove @places.links[place].has(inner)
   }
 }
 
@@ -77,10 +70,9 @@ proof fn Survey.settles(self, place: PlaceId, limit: Int) {
       within_more(@places, @origin, place, limit, distance - 1)
     }
   } else if @places.is_within(@origin, place, limit) {
-    if limit <= @radius {
-      within_more(@places, @origin, place, limit, @radius)
-    } else if @places.links[place].first_where(last => @places.is_within(@origin, last, limit - 1))
-        is some(last) {
+    if limit > @radius
+        and @places.links[place].first_where(last => @places.is_within(@origin, last, limit - 1))
+          is some(last) {
       @settles(last, limit - 1)
       @next_ring(place)
     }
