@@ -287,7 +287,8 @@ test "every step agrees with the model on a roomy map" (
   choice: Choice,
   has_reaches: Bool,
 ) {
-  model = Model { ..roomy_model(seed, 3), choice }
+  // At 2, the places that are enough can differ in score. At 3, fewer are enough.
+  model = Model { ..roomy_model(seed, each(2, 3)), choice }
   _ = replay(if has_reaches { model.with_reaches() } else { model }, seed)
 }
 
