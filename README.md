@@ -35,15 +35,48 @@ settled after 6 moves, in 6 chains
 1.00 alike, 0.30 at random
 ```
 
-demo/main.stet is the classic checkerboard, and demo/expected.txt is what it prints.
+demo/main.stet is the classic checkerboard, and demo/expected.txt is what it prints. It ends by comparing the three ways of choosing and a short reach, from one start.
 
 ## The model
 - An agent's **neighbors** are the others in its place and in the places linked to it.
 - An agent is **discontented** if its score is below `content_at`. A contented agent stays where it is.
-- A discontented agent may **move** to any other place that has room, if it would score higher there. It needn't become content. Two discontented agents may **trade** if both would score higher.
-- In each round, the discontented take turns in a random order, and each picks one of its permitted moves and trades at random. The seed decides both.
+- A discontented agent may **move** to any other place that has room, if it would score higher there. It needn't become content. Two discontented agents may **trade** if both would score higher. Nobody may go beyond its **reach**, which by default is unlimited.
+- In each round, the discontented take turns in a random order, and each picks one of its permitted moves and trades, by default at random. The seed decides both.
 - The population is **settled** when no permitted move or trade remains, though some may still be discontented. Some populations never settle, so a run takes a limit.
 - A move **unsettles** those who were content before it and aren't after it. It **prompts** the moves that they make until they're next content. A **chain** is a move, those that it prompted, and so on.
+
+## How far agents go, and how they choose
+The **distance** between two places is the fewest links from one to the other, and 0 from a place to itself. A route may pass through full places and those of capacity 0. With no route there's no distance.
+
+A **reach** is `:links(n)` or `:unlimited`. You work it out from the agent, in a named function, so it can differ among them. To carry on the example, import `Reach` too:
+
+```stet
+// First-years only go as far as the next table.
+fn how_far(me: Student) -> Reach { if me.year == 1 { :links(1) } else { :unlimited } }
+```
+```stet
+  timid = Rules { ..rules, reach: how_far }
+  var dinner = Simulation(start, timid, seed: 1, choice: :nearest)
+  _ = dinner.run(max_moves: 1000)
+  Console.print("held back: {dinner.held_back()}")
+```
+
+- A move has to be within the mover's reach, counted afresh from where it lives now. A trade has to be within the reach of both.
+- Only an unlimited reach gets to a place with no route to it.
+- An agent with a reach of 0 stays put. It can still be discontented or unsettled, and is still a neighbor.
+- A negative reach is refused. It panics in the function that returns it, which a new `Simulation` calls for every agent. To check a number from outside first, `LinkCount.of(n)` is none if it's negative.
+- An agent is **held back** if it has no permitted move or trade, but would have one if everybody's reach were unlimited. So a partner's short reach can hold back an agent whose own is unlimited.
+- Baselines ignore reach, even a reach of 0.
+
+A run's **choice** says which of its permitted moves and trades an agent takes on its turn. It never changes what's permitted, and a partner has no say in it.
+
+| Choice | The agent takes |
+|-|-|
+| `:random` | Any of them. This is the default. |
+| `:best` | The highest score after the change, and among equals the nearest. |
+| `:nearest` | The nearest that would make it content or, if none would, the nearest that improves its score. Among equally near ones, the highest score. This is Schelling's rule. |
+
+Options that are still tied are equally likely, whether they're moves or trades. A place with no route is farther than any with one, and all such places are equally far.
 
 ## The calls
 Agents, places and moves are numbered from 0.
@@ -52,10 +85,11 @@ Agents, places and moves are numbered from 0.
 |-|-|
 | `Places(capacities, links)` | Any map. Links run both ways. |
 | `Places.grid(columns, rows, capacity: 1, diagonals: true, wraps: false)` | A checkerboard, a row or a ring. |
+| `places.distance(from, to)` | The fewest links between two places, or none if there's no route. |
 | `Population(places, agents, homes)` | Agents in the places that you give. Read its `agents`, `homes`, `occupants` and `neighbors(agent)`. |
 | `Population.scattered(places, agents, seed)` | Agents in random seats. |
-| `Rules<Agent> { score, content_at, allows_moves: true, allows_trades: true }` | What agents want and may do. Ask it `score_of(population, agent)` or `permits(population, change)`. |
-| `Simulation(population, rules, seed)` | A run. Read its `moves`, `population()`, `scores()`, `discontented()` and `is_settled()`. |
+| `Rules<Agent> { score, content_at, allows_moves: true, allows_trades: true, reach }` | What agents want and may do. The reach is optional. Ask it `score_of(population, agent)` or `permits(population, change)`, which takes reach into account. |
+| `Simulation(population, rules, seed, choice: :random)` | A run. Read its `moves`, `population()`, `scores()`, `discontented()`, `held_back()` and `is_settled()`. Asking doesn't change the run. |
 | `simulation.step()` | The next `Move`, or none if it's settled. |
 | `simulation.run(max_moves)` | `:settled` or `:out_of_moves`. Call it again to carry on. |
 | `simulation.chains()`, `simulation.chain_from(move)` | Every whole chain, or the one that starts at any move. A `Chain` has `moves` and a `depth`. |
@@ -87,6 +121,26 @@ To know that an agent is stuck takes trying it at every vacancy and in every tra
 
 Two kinds of town are much slower. If thousands stay stuck while a few keep moving, each move can take a whole round, which is about 0.3 s for 5,000 agents. And each move scores everyone near it again, so 10,000 agents in ten crowded places take 10 s to settle.
 
+These are the times to settle with a reach or a choice, when 50% are wanted. Ten times as many agents make about ten times as many moves.
+
+| Choice | Reach | 9,000 agents | 81,000 | 900,000 |
+|-|-|-:|-:|-:|
+| random | unlimited | 0.01 s | 0.2 s | 4 s |
+| random | 1 | 0.01 s | 0.2 s | 6 s |
+| random | 3 | 0.03 s | 0.5 s | 10 s |
+| random | 10 | 0.15 s | 3 s | 48 s |
+| nearest | unlimited | 0.02 s | 0.3 s | 4 s |
+| nearest | 3 | 0.02 s | 0.3 s | 5 s |
+| best | 3 | 0.02 s | 0.3 s | 7 s |
+| best | unlimited | 1.5 s | over 4 min | not tried |
+
+With a limited reach, a turn looks only at the places in reach, and under nearest it stops at the first distance that satisfies. So the size of the board adds no work to it, though a large one fits the processor's caches less well. These turns do look at the whole map, or at every vacancy and partner:
+- Best, with an unlimited reach.
+- Nearest with an unlimited reach, when nowhere nearby is enough. If 75% are wanted, 9,000 agents take 3 s.
+- A reach that's limited but covers the map. With 1,000 links, 9,000 agents take 4 s at random, so use `:unlimited` if that's what you mean.
+
+`distance` looks at the places that are no farther than its answer. `held_back()` takes about as long as giving each discontented agent a turn: 0.4 s to find 86,000 among 900,000.
+
 To watch a run, you can call `run(1)` or `is_settled()` after every move. That takes up to about twice as long as one long run.
 
 ## What's proved
@@ -95,11 +149,14 @@ To watch a run, you can call `run(1)` or `is_settled()` after every move. That t
 - A new population has the places, the agents and the homes that you gave, and is refused only if they don't fit. `scattered` keeps the places and the agents, and is refused only if there are too few seats.
 - Every agent is in exactly one place, and no place is over its capacity.
 - An agent's neighbors are just the others in its place and in the linked ones.
+- `distance` is the fewest links between two places, and is none only if there's no route.
 
 **Scores and moves**
 - An agent's score is what your function returns for that agent, its place, its housemates and those next door. `scores()` and `discontented()` are never out of date.
 - Whoever changes place was discontented, and scores higher once the move is made. In a trade that's true of both.
-- `step` returns none, `is_settled` is true and `run` says `:settled` exactly when no permitted move or trade remains. Otherwise `run` makes just as many moves as it was allowed.
+- Nobody goes beyond its reach in one move, as mover or as partner. `permits` is true of just the changes that the model permits, reach included.
+- However agents choose, `step` returns none, `is_settled` is true and `run` says `:settled` exactly when no permitted move or trade remains. Otherwise `run` makes just as many moves as it was allowed.
+- `held_back()` lists just those who are held back, in rising order.
 
 **The history**
 - Each move is added to the record, and nothing changes the earlier ones. Replaying them from the start gives the present placement, and so does replaying one `run`'s moves from where it began.
@@ -111,12 +168,14 @@ To watch a run, you can call `run(1)` or `is_settled()` after every move. That t
 
 ## What's only tested
 - **Chance.** The scattering, the shuffles, the order of turns and the choice of a move are each tested to be fair, by counting outcomes in small cases. So is the independence of the draws that share a seed. Other tests check that a seed repeats its results, and that another seed changes a run or a baseline.
+- **Best and nearest.** It's proved that an agent takes a permitted change if it has one. That it takes the best or the nearest is tested against a slow, plain model, on generated maps. Ties are tested to be fair.
+- **Old seeds.** With no reach or choice given, some runs are compared with ones that were recorded before either existed.
 - **Rounds.** Each discontented agent gets one turn in a round, and one that's unsettled waits for the next unless it has a turn left.
 - **Measures and baselines.** Generated populations are measured by a slow, plain model, and so are their shuffles, under both kinds of `seats`. A `Comparison`'s statistics have tests of their own.
-- **Speed.** Scripts check that watching a run, and measuring a map with crowded places, take about as long as the plain cases do.
+- **Speed.** Scripts check that watching a run, and measuring a map with crowded places, take about as long as the plain cases do. Another checks that nearby turns take about as long on a million places as on 400, and that 81,000 agents settle within ten seconds, by nearest or with a reach of 3.
 - **The rest.** That's the links that `Places.grid` chooses, `share`, the order of `chains()`, and which error a bad map or placement gets.
 
 Generated runs are also replayed on the model, which checks the proved rules a second way.
 
 ## What's checked as it runs
-A call panics if a score is NaN, if a measurement isn't finite, or if you ask about an agent, a place or a move that doesn't exist, though `permits` just returns false. Each shuffle is checked against the capacities as it's made.
+A call panics if a score is NaN, if a reach is negative, if a measurement isn't finite, or if you ask about an agent, a place or a move that doesn't exist, though `permits` just returns false. Each shuffle is checked against the capacities as it's made.
