@@ -1,11 +1,11 @@
 # Notes
 
 ## Open questions about the spec
-- **Should a negative reach be a failure that a caller can catch?** The ticket only says that it's refused. Here it's treated like a score of NaN: it panics in the user's own function, as soon as a run is set up. The alternative is for `Simulation(…)` and `permits` to be able to fail, which neither could before.
+- **Should closing or shrinking an occupied place turn its agents out?** The ticket speaks of closing a building, and allows any capacity from 0 up, but doesn't say where the residents would go. Here a capacity below the number who live there is refused. Leaving them there would break rule 2, removing them rule 1, and forcing them to move rule 3.
 
 ## Rules that must always hold
 1. Every agent is in exactly one place.
-2. No place holds more agents than its capacity.
+2. No place holds more agents than its capacity, even when that changes during a run.
 3. Whoever moves was discontented, and scores higher afterward. In a trade that's true of both.
 4. However agents choose, the population is called settled exactly when no permitted move or trade remains.
 5. The history tells what happened: replaying it gives the final placement, and a move is blamed only on the earlier move that unsettled its mover.
@@ -13,6 +13,8 @@
 7. The same inputs and seed give the same results.
 8. Nobody ever goes beyond its reach in one move, as mover or as partner.
 9. With no reach or choice given, every seed gives the results that it gave before there were any.
+10. A refused change of capacity leaves the run exactly as it was.
+11. A run in which no capacity changes gives the results that it gave before capacities could change, and as quickly.
 
 ## Other rules
 - Both traders must be discontented. So a population can be settled while a contented agent could still gain by a trade.
@@ -30,8 +32,15 @@
 - A trade counts as one move, toward a run's limit and in a chain.
 - An agent that's unsettled during a round waits for the next, unless it still has a turn left in this one.
 - A place may have a capacity of 0. The capacities may add up to 2^56 at most.
+- A change of capacity counts at once, for the run's map, its seats, what's permitted, who's held back and any later baseline. Links and distances stay as they are.
+- A change of capacity isn't a move. The round goes on, so an agent that has had its turn waits for the next. Moves are numbered as before, and chains carry across it.
+- Changes of capacity are listed in order, each with its place, both capacities and the number of moves before it. Setting the capacity that a place already has does nothing, and isn't listed.
+- A change of capacity is refused, with a failure that says why, if the place doesn't exist, the capacity is negative or below the number who live there, or the seats would pass their limit.
+- A change of capacity belongs to its run. The population that the run began with, and any copy taken earlier, keep their capacities.
+- A change of capacity is about as cheap on a large board as on a small one.
 - Repeating a link, or linking a place to itself, changes nothing.
 - A score sees housemates first, and then each linked place by number. Within a place, agents come by number.
 - If nobody has a neighbor, there's no `like_share`. Shuffles in which that happens are left out of that one comparison.
 - One seed can be used for the scattering, the run and the baseline, and for the user's own `random.new` or `random.stream`, and they stay independent. The package keeps streams -1, -2 and -3 for itself.
+- A negative reach stops the program, as a score that isn't a number does. It's found as the run is set up.
 - Asking about an agent, a place or a move that doesn't exist panics, except that `permits` returns false.
