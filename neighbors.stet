@@ -19,6 +19,7 @@ pub type PlacesError = places.PlacesError
 pub type AgentId = population.AgentId
 pub type Population<Agent: Owned> = population.Population<Agent>
 pub type PlacementError = population.PlacementError
+pub type CapacityError = population.CapacityError
 pub type Change = population.Change
 
 pub type Score = rules.Score

@@ -137,6 +137,14 @@ pub fn Places.grid(
 
 pub fn Places.count(self) -> Size { @capacities.size }
 
+internal fn Places.set_capacity(edit self, place: PlaceId, capacity: Size) {
+  proved require place < @count() and @seat_count - @capacities[place] + capacity <= 1 << 56
+  claim @links == old @links and @capacities == (old @capacities).with_item_at(place, capacity)
+
+  @seat_count = @seat_count - @capacities[place] + capacity
+  @capacities[place] = capacity
+}
+
 // Returns the fewest links that lead from one place to another, or none if there's no route. A
 // route may pass through any place, whatever its capacity.
 pub fn Places.distance(self, from: PlaceId, to: PlaceId) -> Size? {

@@ -1,6 +1,6 @@
 // Who lives where.
 
-part changes, proofs/population
+part capacities, changes, proofs/population
 
 import random { Rng }
 import ./places { PlaceId, Places, is_rising }

@@ -3,7 +3,7 @@
 import random { Rng }
 import ./history { Chain, Move, MoveId, Relocation }
 import ./places { PlaceId, is_rising }
-import ./population { AgentId, Change, Population }
+import ./population { AgentId, CapacityError, Change, Population }
 import ./rules { Rules, Score }
 import ./seeds
 import ./town { Choice, Town }
@@ -164,6 +164,15 @@ pub fn Simulation.step(edit self) -> Move? {
   @moves.push(move)
   @states = proof_only(@states + [@town.population])
   move
+}
+
+// Gives a place a new capacity, which counts at once. That isn't a move, so the round goes on. It's
+// refused if those who live there wouldn't fit, and a refusal changes nothing.
+pub fn Simulation.set_capacity(edit self, place: Int, capacity: Int) fails CapacityError {
+  @town.population.check_capacity(place, capacity)
+  if capacity == @town.population.places.capacities[place] { return }
+
+  @town.set_capacity(place, capacity)
 }
 
 // Returns the chain that a move began. It takes time in proportion to the moves made since.

@@ -358,6 +358,18 @@ internal fn Town.apply(edit self, change: Change) -> List<AgentId> {
   unsettled
 }
 
+// A score can't see capacities, so only the moves to this place are affected.
+internal fn Town.set_capacity(edit self, place: PlaceId, capacity: Size) {
+  proved require @population.can_have_capacity(place, capacity)
+
+  @population.set_capacity(place, capacity)
+  if @population.has_vacancy(place) { @vacancies.add(place) } else { @vacancies.swap_remove(place) }
+
+  // Those who were stuck have to try it again.
+  @time += 1
+  @disturbed_at[place] = @time
+}
+
 fn stamp(edit times: List<Int>, area: [PlaceId], now: Int) {
   proved require every place in area { place < times.size }
   claim times.size == old times.size

@@ -79,6 +79,18 @@ test "an agent that's unsettled during a round keeps a turn that it had left" {
   expect 720 < moved_third < 880
 }
 
+test "a round goes on across a change of capacity" (seed: Int) {
+  // The top rung has room for everyone already, so more seats there add no option.
+  start = ladder(List.filled(5, Agent.climber))
+  var simulation = climb(start, seed, 0)
+  for extra in 1..=12 {
+    simulation.set_capacity(top, 5 + extra)
+    _ = simulation.step()
+  }
+
+  expect simulation.moves == climb(start, seed, 12).moves
+}
+
 // The first thing that the scattering, the run and the baseline each leave to chance. Each is a
 // choice between 0 and 1.
 fn first_draws(seed: Int) -> [Int; 3] {

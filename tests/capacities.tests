@@ -1,0 +1,175 @@
+// Changing a place's capacity during a run, in cases that can be worked out by hand.
+
+import neighbors {
+  Baseline, CapacityError, Chain, Change, Choice, PlaceId, Places, Population, Reach, Rules, Score,
+  Simulation, Surroundings,
+}
+
+// An agent whose score depends only on its place.
+data Agent { scores: List<F64>, reach: Reach = :unlimited }
+
+fn score(agent: Agent, around: Surroundings<Agent>) -> Score { agent.scores[around.place] }
+fn reach(agent: Agent) -> Reach { agent.reach }
+fn rules(content_at: Score) -> Rules<Agent> { Rules<Agent> { score, content_at, reach } }
+
+fn row(capacities: [Int]) -> Places {
+  Places(capacities, List.filled_by(capacities.size - 1, place => (place, place + 1)))
+}
+
+fn alone(
+  take places: Places,
+  take scores: List<F64>,
+  reach: Reach = :unlimited,
+) -> Population<Agent> {
+  Population(places, [Agent { scores, reach }], [0])
+}
+
+fn stops<Mover: Owned>(simulation: Simulation<Mover>) -> List<PlaceId> {
+  simulation.moves.map(move => move.mover.to)
+}
+
+test "a settled run carries on once an empty lot is built on" (seed: Int, choice: Choice) {
+  var simulation = Simulation(alone(row([1, 0, 1]), [0.0, 5.0, 0.0]), rules(5.0), seed, choice)
+  expect simulation.run(10) == :settled and simulation.moves.is_empty()
+
+  simulation.set_capacity(1, 1)
+  expect simulation.population().places.seat_count == 3 and not simulation.is_settled()
+  expect rules(5.0).permits(simulation.population(), Change { agent: 0, to: 1 })
+  expect simulation.run(10) == :settled and stops(simulation) == [1]
+}
+
+test "nobody moves to a closed place, though it's as far as ever" (seed: Int, choice: Choice) {
+  var simulation = Simulation(alone(row([1, 1, 1]), [0.0, 5.0, 9.0]), rules(5.0), seed, choice)
+  simulation.set_capacity(2, 0)
+  expect not rules(5.0).permits(simulation.population(), Change { agent: 0, to: 2 })
+  expect simulation.run(10) == :settled and stops(simulation) == [1]
+  expect simulation.population().places.distance(0, 2) == 2
+}
+
+test "an agent is held back just while a place beyond its reach is open" (
+  seed: Int,
+  choice: Choice,
+) {
+  start = alone(row([1, 1, 1, 0]), [0.0, 0.0, 0.0, 9.0], :links(2))
+  var simulation = Simulation(start, rules(9.0), seed, choice)
+  expect simulation.run(10) == :settled and simulation.held_back().is_empty()
+
+  simulation.set_capacity(3, 1)
+  expect simulation.is_settled() and simulation.held_back() == [0]
+
+  simulation.set_capacity(3, 0)
+  expect simulation.is_settled() and simulation.held_back().is_empty()
+}
+
+// Agent 0 wants company, and agent 1 wants none but won't go far.
+fn chase(agent: Int, around: Surroundings<Int>) -> Score {
+  F64(if agent == 0 { around.neighbors.size } else { 1 - around.neighbors.size })
+}
+
+fn chase_reach(agent: Int) -> Reach {
+  if agent == 0 { :unlimited } else { :links(1) }
+}
+
+test "a chain carries across a change of capacity" (seed: Int, choice: Choice) {
+  start = Population<Int>(row([1, 0, 1, 1, 0]), [0, 1], [0, 3])
+  chasing = Rules<Int> { score: chase, content_at: 1.0, reach: chase_reach }
+  var simulation = Simulation(start, chasing, seed, choice)
+  expect simulation.run(10) == :settled and stops(simulation) == [2]
+  expect simulation.moves[0].unsettled == [1]
+
+  simulation.set_capacity(4, 1)
+  expect simulation.run(10) == :settled and stops(simulation) == [2, 4, 3]
+  expect simulation.moves.map(move => move.mover.agent) == [0, 1, 0]
+  expect simulation.moves.map(move => move.prompted_by()) == [none, 0, 1]
+  expect simulation.chains() == [Chain { moves: [0, 1, 2], depth: 2 }]
+}
+
+fn three_in_a_hall(seed: Int, choice: Choice) -> Simulation<Agent> {
+  agents = List.filled(3, Agent { scores: [0.0, 1.0] })
+  Simulation(Population(Places([4, 1], []), agents, [0, 0, 0]), rules(1.0), seed, choice)
+}
+
+test "one more seat takes just one more agent" (seed: Int, choice: Choice) {
+  var simulation = three_in_a_hall(seed, choice)
+  expect simulation.run(10) == :settled and stops(simulation) == [1]
+
+  simulation.set_capacity(0, 3)
+  simulation.set_capacity(1, 2)
+  expect simulation.population().places.seat_count == 5
+  expect simulation.run(10) == :settled and stops(simulation) == [1, 1]
+}
+
+test "a place can shrink to fit those who live there, and no further" {
+  var simulation = three_in_a_hall(1, :random)
+  capacity = each(0, 2)
+  expect simulation.set_capacity(0, capacity) fails :too_many_occupants(0, capacity, 3)
+  expect simulation.population().places.capacities == [4, 1]
+
+  simulation.set_capacity(0, 3)
+  expect not simulation.population().has_vacancy(0)
+
+  _ = simulation.step()
+  simulation.set_capacity(0, 2)
+  expect simulation.population().places.capacities == [2, 1]
+}
+
+test "refusals, and a capacity that's the same, leave a run as it was" (seed: Int, choice: Choice) {
+  var plain = Simulation(alone(row([1, 1, 1]), [0.0, 5.0, 5.0]), rules(5.0), seed, choice)
+  var tried = copy plain
+  negative = each(-1, Int.min_value())
+  expect tried.set_capacity(1, negative) fails :negative_capacity(1, negative)
+  expect tried.set_capacity(3, 1) fails :no_such_place(3)
+  expect tried.set_capacity(-1, 1) fails :no_such_place(-1)
+  expect tried.set_capacity(0, 0) fails :too_many_occupants(0, 0, 1)
+  huge = each((1 << 56) - 1, Int.max_value())
+  expect tried.set_capacity(1, huge) fails :too_many_seats(1, huge)
+  tried.set_capacity(1, 1)
+
+  expect tried.population().places == plain.population().places
+  expect tried.run(10) == plain.run(10) and tried.moves == plain.moves
+}
+
+test "the seats may add up to the limit, and a place's old ones don't count toward it" {
+  var simulation = Simulation(alone(row([1, 1, 1]), [0.0, 0.0, 0.0]), rules(0.0), 1)
+  simulation.set_capacity(1, (1 << 56) - 3)
+  simulation.set_capacity(1, (1 << 56) - 2)
+  expect simulation.population().places.seat_count == 1 << 56
+  expect simulation.set_capacity(2, 2) fails :too_many_seats(2, 2)
+}
+
+test "a refusal says why" {
+  expect "{CapacityError.no_such_place(9)}" == "place 9 doesn't exist"
+  expect "{CapacityError.negative_capacity(3, -1)}"
+    == "place 3 can't have a negative capacity, such as -1"
+  expect "{CapacityError.too_many_occupants(3, 1, 2)}"
+    == "place 3 can't have a capacity of 1 while it holds 2"
+  expect "{CapacityError.too_many_seats(3, 5)}"
+    == "a capacity of 5 for place 3 would give the map over 2^56 seats"
+}
+
+fn share_in_place_1(population: Population<Agent>) -> F64 {
+  Baseline { shuffles: 3000 }.compare(population, shuffled => F64(shuffled.homes[0])).expected()
+}
+
+test "a baseline goes by the new capacities" {
+  var simulation = Simulation(alone(Places([1, 1], []), [0.0, 0.0]), rules(0.0), 1)
+  simulation.set_capacity(1, 3)
+
+  // The standard deviation of the share is 0.008.
+  expect (share_in_place_1(simulation.population()) - 0.75).abs() < 0.03
+
+  simulation.set_capacity(1, 0)
+  expect share_in_place_1(simulation.population()) == 0.0
+}
+
+test "a change of capacity reaches neither the start, nor an earlier copy, nor another run" {
+  start = alone(row([1, 0, 1]), [0.0, 5.0, 0.0])
+  var simulation = Simulation(start, rules(5.0), 1), other = Simulation(start, rules(5.0), 1)
+  simulation.set_capacity(1, 1)
+  earlier = copy simulation.population()
+  simulation.set_capacity(1, 2)
+
+  expect simulation.population().places.capacities == [1, 2, 1]
+  expect earlier.places.capacities == [1, 1, 1] and start.places.capacities == [1, 0, 1]
+  expect other.run(10) == :settled and other.moves.is_empty()
+}
