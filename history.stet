@@ -51,6 +51,15 @@ pub data Chain {
   depth: Size,
 }
 
+// A place's capacity being set to a different one. It isn't a move, and is in no chain.
+pub data CapacityChange {
+  place: PlaceId,
+  old_capacity: Size,
+  new_capacity: Size,
+  // How many moves had been made, which is also the number of the next one.
+  moves_before: Size,
+}
+
 // Whether a move is a full and true account of what changed between two populations.
 internal spec fn is_record_of<Agent: Owned>(
   move: Move,

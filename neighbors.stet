@@ -35,6 +35,7 @@ pub type Move = history.Move
 pub type Relocation = history.Relocation
 pub type MoveId = history.MoveId
 pub type Chain = history.Chain
+pub type CapacityChange = history.CapacityChange
 
 pub type Baseline = baseline.Baseline
 pub type ShuffleCount = baseline.ShuffleCount

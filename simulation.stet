@@ -1,7 +1,7 @@
 // Lets the discontented take turns, and records what they do.
 
 import random { Rng }
-import ./history { Chain, Move, MoveId, Relocation }
+import ./history { CapacityChange, Chain, Move, MoveId, Relocation }
 import ./places { PlaceId, is_rising }
 import ./population { AgentId, CapacityError, Change, Population }
 import ./rules { Rules, Score }
@@ -18,6 +18,7 @@ pub type Simulation<Agent: Owned> {
   // For each agent, the latest move that unsettled it.
   unsettled_by: List<MoveId?>,
   pub readonly moves: List<Move>,
+  pub readonly capacity_changes: List<CapacityChange>,
   // The population at the start, and after each move. It takes no room in a running program.
   states: ProofOnly<List<Population<Agent>>>,
 }
@@ -61,6 +62,7 @@ pub fn Simulation.new(
     waiting: [],
     unsettled_by,
     moves: [],
+    capacity_changes: [],
     states: proof_only([start]),
   }
 }
@@ -170,9 +172,12 @@ pub fn Simulation.step(edit self) -> Move? {
 // refused if those who live there wouldn't fit, and a refusal changes nothing.
 pub fn Simulation.set_capacity(edit self, place: Int, capacity: Int) fails CapacityError {
   @town.population.check_capacity(place, capacity)
-  if capacity == @town.population.places.capacities[place] { return }
+  old_capacity = @town.population.places.capacities[place]
+  if capacity == old_capacity { return }
 
   @town.set_capacity(place, capacity)
+  change = CapacityChange { place, old_capacity, new_capacity: capacity, moves_before: @moves.size }
+  @capacity_changes.push(change)
 }
 
 // Returns the chain that a move began. It takes time in proportion to the moves made since.

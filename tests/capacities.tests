@@ -1,8 +1,8 @@
 // Changing a place's capacity during a run, in cases that can be worked out by hand.
 
 import neighbors {
-  Baseline, CapacityError, Chain, Change, Choice, PlaceId, Places, Population, Reach, Rules, Score,
-  Simulation, Surroundings,
+  Baseline, CapacityChange, CapacityError, Chain, Change, Choice, PlaceId, Places, Population,
+  Reach, Rules, Score, Simulation, Surroundings,
 }
 
 // An agent whose score depends only on its place.
@@ -36,6 +36,8 @@ test "a settled run carries on once an empty lot is built on" (seed: Int, choice
   expect simulation.population().places.seat_count == 3 and not simulation.is_settled()
   expect rules(5.0).permits(simulation.population(), Change { agent: 0, to: 1 })
   expect simulation.run(10) == :settled and stops(simulation) == [1]
+  expect simulation.capacity_changes
+    == [CapacityChange { place: 1, old_capacity: 0, new_capacity: 1, moves_before: 0 }]
 }
 
 test "nobody moves to a closed place, though it's as far as ever" (seed: Int, choice: Choice) {
@@ -59,6 +61,10 @@ test "an agent is held back just while a place beyond its reach is open" (
 
   simulation.set_capacity(3, 0)
   expect simulation.is_settled() and simulation.held_back().is_empty()
+  expect simulation.capacity_changes == [
+    CapacityChange { place: 3, old_capacity: 0, new_capacity: 1, moves_before: 0 },
+    CapacityChange { place: 3, old_capacity: 1, new_capacity: 0, moves_before: 0 },
+  ]
 }
 
 // Agent 0 wants company, and agent 1 wants none but won't go far.
@@ -82,6 +88,8 @@ test "a chain carries across a change of capacity" (seed: Int, choice: Choice) {
   expect simulation.moves.map(move => move.mover.agent) == [0, 1, 0]
   expect simulation.moves.map(move => move.prompted_by()) == [none, 0, 1]
   expect simulation.chains() == [Chain { moves: [0, 1, 2], depth: 2 }]
+  expect simulation.capacity_changes
+    == [CapacityChange { place: 4, old_capacity: 0, new_capacity: 1, moves_before: 1 }]
 }
 
 fn three_in_a_hall(seed: Int, choice: Choice) -> Simulation<Agent> {
@@ -125,6 +133,7 @@ test "refusals, and a capacity that's the same, leave a run as it was" (seed: In
   expect tried.set_capacity(1, huge) fails :too_many_seats(1, huge)
   tried.set_capacity(1, 1)
 
+  expect tried.capacity_changes.is_empty()
   expect tried.population().places == plain.population().places
   expect tried.run(10) == plain.run(10) and tried.moves == plain.moves
 }
