@@ -1,10 +1,10 @@
 // Replays generated runs on a slow, plain model that uses nothing of the package's.
 
 import neighbors {
-  Baseline, Change, Choice, Clustering, Comparison, Move, Places, Population, Reach, Relocation,
-  Rules, Score, Seats, Simulation, Sorting, Surroundings,
+  Baseline, CapacityChange, CapacityError, Change, Choice, Clustering, Comparison, Move, Places,
+  Population, Reach, Relocation, Rules, Score, Seats, Simulation, Sorting, Surroundings,
 }
-import random
+import random { Rng }
 
 type Few = Int where 0 <= it <= 3
 
@@ -19,6 +19,9 @@ data Model {
   // Each agent's limit, in links. Those past the end of the list have none either.
   reaches: List<Int?> = [],
   choice: Choice = :random,
+  // Whether a replay sets capacities between its steps, and the changes that it has made.
+  is_resized: Bool = false,
+  capacity_changes: List<CapacityChange> = [],
 }
 
 // An arbitrary score from 0 to 3, which depends on everything that it's shown and on its order.
@@ -138,6 +141,23 @@ fn Model.favorites(self, agent: Int) -> List<Change> {
   options.filter(change => @rank(change) == lowest)
 }
 
+// Returns false if the change is refused.
+fn Model.set_capacity(edit self, place: Int, capacity: Int, moves_before: Size) -> Bool {
+  old_capacity = @capacities.get(place) else return false
+  if capacity < @homes.count(home => home == place) { return false }
+  if capacity == old_capacity { return true }
+
+  @capacities[place] = capacity
+  @capacity_changes.push(CapacityChange {
+    place,
+    old_capacity,
+    new_capacity: capacity,
+    moves_before,
+  })
+
+  true
+}
+
 // The world is drawn from a seed, since generated lists would mostly leave it nearly empty.
 fn random_model(seed: Int, content_at: Few, allows_moves: Bool, allows_trades: Bool) -> Model {
   var rng = random.new(seed)
@@ -209,9 +229,24 @@ fn Model.population(self) -> Population<Int> {
   Population(Places(@capacities, @links), List.filled_by(@homes.size, agent => agent), @homes)
 }
 
+// Sets a few capacities in both the package and the model. Some of them can't be set.
+fn resize(edit simulation: Simulation<Int>, edit model: Model, edit rng: Rng) {
+  for _ in 0..rng.below(4) {
+    (place, capacity) = (rng.between(-1, model.capacities.size), rng.between(-1, 4))
+    if model.set_capacity(place, capacity, simulation.moves.size) {
+      simulation.set_capacity(place, capacity)
+    } else {
+      expect simulation.set_capacity(place, capacity) fails CapacityError(_)
+    }
+
+    expect simulation.population().places.value == Places(model.capacities, model.links)
+    expect simulation.capacity_changes == model.capacity_changes
+  }
+}
+
 // Takes a few steps in both the package and the model, and returns the moves.
 fn replay(take world: Model, seed: Int) -> List<Move> {
-  var model = world, states = List<Model>()
+  var model = world, states = List<Model>(), rng = random.stream(seed, 2)
   agents = List.filled_by(model.homes.size, agent => agent)
   rules = model.rules()
   start = model.population()
@@ -219,6 +254,8 @@ fn replay(take world: Model, seed: Int) -> List<Move> {
   for change in model.all_changes() { expect rules.permits(start, change) == model.permits(change) }
 
   for _ in 0..12 {
+    if model.is_resized { resize(edit simulation, edit model, edit rng) }
+
     expect simulation.population().homes == model.homes
     expect simulation.scores() == agents.map(agent => model.score(agent))
     expect simulation.discontented() == agents.filter(agent => not model.is_content(agent))
@@ -228,6 +265,7 @@ fn replay(take world: Model, seed: Int) -> List<Move> {
 
     step = simulation.step()
     expect (step is none) == is_settled
+    if is_settled and model.is_resized { continue }
     move = step else break
     expect model.permits(move.change())
     expect model.favorites(move.mover.agent).has(move.change())
@@ -292,6 +330,23 @@ test "every step agrees with the model on a roomy map" (
   _ = replay(if has_reaches { model.with_reaches() } else { model }, seed)
 }
 
+test "every step agrees with the model while capacities change" (
+  seed: Int,
+  choice: Choice,
+  content_at: Few,
+  is_roomy: Bool,
+  has_reaches: Bool,
+) {
+  world = if is_roomy {
+    roomy_model(seed, content_at)
+  } else {
+    random_model(seed, content_at, true, true)
+  }
+
+  model = Model { ..world, choice, is_resized: true }
+  _ = replay(if has_reaches { model.with_reaches() } else { model }, seed)
+}
+
 test "every option that ties in the model is taken for some seed" (
   seed: Int,
   choice: Choice,
@@ -345,6 +400,17 @@ test "with reaches, the model's worlds still have moves and trades, and hold man
   expect moves.count(move => move.partner is none) > 100
   expect moves.count(move => move.partner is not none) > 30
   expect held_back > 100
+}
+
+test "changes of capacity get many of the model's worlds moving that began settled" {
+  var woken = 0
+  for seed in 0..300 {
+    model = random_model(seed, 2, true, true)
+    if not Simulation(model.population(), model.rules(), seed).is_settled() { continue }
+    if not replay(Model { ..model, is_resized: true }, seed).is_empty() { woken += 1 }
+  }
+
+  expect woken > 20
 }
 
 fn Model.are_neighbors(self, a: Int, b: Int) -> Bool {
