@@ -37,7 +37,7 @@
 - Changes of capacity are listed in order, each with its place, both capacities and the number of moves before it. Setting the capacity that a place already has does nothing, and isn't listed.
 - A change of capacity is refused, with a failure that says why, if the place doesn't exist, the capacity is negative or below the number who live there, or the seats would pass their limit.
 - A change of capacity belongs to its run. The population that the run began with, and any copy taken earlier, keep their capacities.
-- A change of capacity is about as cheap on a large board as on a small one.
+- A change of capacity is about as cheap on a large board as on a small one. But while something else holds the run's map, such as the population that it began with, the next change copies that map once. Copying it as every run is set up would break rule 11.
 - Repeating a link, or linking a place to itself, changes nothing.
 - A score sees housemates first, and then each linked place by number. Within a place, agents come by number.
 - If nobody has a neighbor, there's no `like_share`. Shuffles in which that happens are left out of that one comparison.
