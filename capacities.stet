@@ -43,9 +43,18 @@ internal fn Population.check_capacity(self, place: Int, capacity: Int) fails Cap
   if capacity > Size.largest() - seats_elsewhere { fail :too_many_seats(place, capacity) }
 }
 
+internal spec fn Population.differs_only_in_capacities(self, other: Population<Agent>) -> Bool {
+  identical(other.agents, @agents)
+    and other.homes == @homes
+    and other.occupants == @occupants
+    and other.places.links == @places.links
+}
+
 // If another population shares the map, this one first takes a copy of its own.
 internal fn Population.set_capacity(edit self, place: PlaceId, capacity: Size) {
   proved require @can_have_capacity(place, capacity)
+  claim (old self).differs_only_in_capacities(self)
+  claim @places.capacities == (old @places.capacities).with_item_at(place, capacity)
 
   @places.edit_value(places => places.set_capacity(place, capacity))
 }

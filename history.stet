@@ -110,6 +110,22 @@ spec fn relocated(homes: List<PlaceId>, relocation: Relocation) -> List<PlaceId>
   }
 }
 
+// Returns the capacities that were in force for a move, as a user would work them out from the
+// record alone.
+internal spec fn capacities_for(
+  move: Int,
+  start: List<Size>,
+  changes: [CapacityChange],
+) -> List<Size> {
+  last = changes.last() else return start
+  before = capacities_for(move, start, changes[..changes.size - 1])
+  if last.moves_before <= move and last.place < before.size {
+    before.with_item_at(last.place, last.new_capacity)
+  } else {
+    before
+  }
+}
+
 // Whether a move's causes come before it, and each did unsettle its agent.
 internal spec fn is_explained(move: Move, earlier: [Move]) -> Bool {
   has_its_cause(move.mover, earlier)

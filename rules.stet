@@ -238,4 +238,4 @@ spec fn surroundings_of<Agent: Owned>(agents: [Agent], sight: Sight) -> Surround
 
 // Only claims call these. To them, a result is none if the user's function doesn't return.
 fn Rules.ask(self, agent: Agent, around: Surroundings<Agent>) -> Score? { @score(agent, around) }
-fn Rules.ask_reach(self, agent: Agent) -> Reach? { @reach(agent) }
+internal fn Rules.ask_reach(self, agent: Agent) -> Reach? { @reach(agent) }

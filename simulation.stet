@@ -19,21 +19,43 @@ pub type Simulation<Agent: Owned> {
   unsettled_by: List<MoveId?>,
   pub readonly moves: List<Move>,
   pub readonly capacity_changes: List<CapacityChange>,
-  // The population at the start, and after each move. It takes no room in a running program.
+  // The population at the start, and just after each move. It takes no room in a running program.
   states: ProofOnly<List<Population<Agent>>>,
+  // The population just before each move.
+  befores: ProofOnly<List<Population<Agent>>>,
 }
-  claim @states.size == @moves.size + 1 and identical(@states[@moves.size], @town.population)
+  claim @states.size == @moves.size + 1 and @befores.size == @moves.size
+  // Between moves, only capacities change.
+  claim every id, before in @befores { @states[id].differs_only_in_capacities(before) }
+  claim @states[@moves.size].differs_only_in_capacities(@town.population)
+  // So the scores are still those that the last move left.
+  claim every agent, score in @town.scores {
+    identical(some(score), @town.rules.actual_score(@states[@moves.size], agent))
+  }
   // The history tells what happened.
   claim every id, move in @moves {
-    history.is_record_of(move, @town.rules, @states[id], @states[id + 1])
+    history.is_record_of(move, @town.rules, @befores[id], @states[id + 1])
   }
   claim @town.population.homes == history.replayed(@states[0].homes, @moves)
+  // Each move went by the capacities that the record gives for it, and so will any later one.
+  claim every id, before in @befores {
+    before.places.capacities
+      == history.capacities_for(id, @states[0].places.capacities, @capacity_changes)
+  }
+  claim every id: Int {
+    if id >= @moves.size {
+      @town.population.places.capacities
+        == history.capacities_for(id, @states[0].places.capacities, @capacity_changes)
+    }
+  }
   // Nothing rewrites it, or changes the rules.
   claim every method {
     identical(@town.rules, old @town.rules)
       and (old @moves).is_prefix_of(@moves)
       and (old @states).is_prefix_of(@states)
+      and (old @befores).is_prefix_of(@befores)
   }
+  claim every method except [set_capacity] { @capacity_changes == old @capacity_changes }
   claim @unsettled_by.size == @town.scores.size
   claim every agent, cause in @unsettled_by { history.names_unsettler(cause, agent, @moves) }
   claim every id, move in @moves { history.is_explained(move, @moves[..id]) }
@@ -51,7 +73,7 @@ pub fn Simulation.new(
   choice: Choice = :random,
 ) -> Simulation<Agent> {
   claim identical(result.population(), old population) and identical(result.town.rules, old rules)
-  claim result.moves.is_empty()
+  claim result.moves.is_empty() and result.capacity_changes.is_empty()
 
   unsettled_by = List<MoveId?>.filled(population.homes.size, none)
   town = Town(population, rules, choice)
@@ -64,6 +86,7 @@ pub fn Simulation.new(
     moves: [],
     capacity_changes: [],
     states: proof_only([start]),
+    befores: proof_only([]),
   }
 }
 
@@ -161,16 +184,68 @@ pub fn Simulation.step(edit self) -> Move? {
   }
 
   change = try @next_change()
+
+  // No change of capacity since the last move has unsettled anyone.
+  prove every agent: AgentId {
+    rules.is_content(@states[@moves.size], agent) == rules.is_content(before, agent)
+  }
+
+  prove every agent, _ in @unsettled_by {
+    if rules.is_content(before, agent) {
+      history.was_last_content(agent, @moves.size, rules, @states)
+    }
+  }
+
   move = make_move(edit @town, change, @unsettled_by)
   for agent in move.unsettled { @unsettled_by[agent] = @moves.size }
+  prove every agent, cause in @unsettled_by {
+    cause == if move.unsettled.has(agent) { @moves.size } else { (old @unsettled_by)[agent] }
+  }
+
+  prove every agent, cause in @unsettled_by {
+    rules.is_content(@town.population, agent)
+      or history.was_last_content(agent, cause, rules, @states)
+  }
+
+  prove every agent, cause in @unsettled_by {
+    if not rules.is_content(@town.population, agent) {
+      history.was_last_content(agent, cause, rules, @states + [@town.population])
+    }
+  } by {
+    history.stays_discontented(agent, cause, rules, @states, @town.population)
+  }
+
   @moves.push(move)
   @states = proof_only(@states + [@town.population])
+  @befores = proof_only(@befores + [before])
   move
 }
 
 // Gives a place a new capacity, which counts at once. That isn't a move, so the round goes on. It's
 // refused if those who live there wouldn't fit, and a refusal changes nothing.
 pub fn Simulation.set_capacity(edit self, place: Int, capacity: Int) fails CapacityError {
+  spec before = old @town.population
+  claim succeeds == before.can_have_capacity(place, capacity)
+  claim if fails or capacity == before.places.capacities[place] {
+    identical(self, old self)
+  } else {
+    @population().places.capacities == before.places.capacities.with_item_at(place, capacity)
+      and @capacity_changes
+        == old @capacity_changes + [
+          CapacityChange {
+            place,
+            old_capacity: before.places.capacities[place],
+            new_capacity: capacity,
+            moves_before: @moves.size,
+          },
+        ]
+  }
+
+  // Nobody is turned out or unsettled, and nobody gains or loses a turn.
+  claim before.differs_only_in_capacities(@population()) and identical(@scores(), old @town.scores)
+  claim identical(@moves, old @moves) and @unsettled_by == old @unsettled_by
+  claim @waiting == old @waiting and identical(@rng, old @rng)
+
   @town.population.check_capacity(place, capacity)
   old_capacity = @town.population.places.capacities[place]
   if capacity == old_capacity { return }
@@ -236,7 +311,9 @@ fn relocation<Agent: Owned>(town: Town<Agent>, before: Standing, causes: [MoveId
 // whole round with no change shows that there's none to be had.
 fn Simulation.next_change(edit self) -> Change? {
   claim identical(@population(), old @town.population) and identical(@town.rules, old @town.rules)
-  claim identical(@moves, old @moves) and identical(@states, old @states)
+  claim identical(@moves, old @moves)
+    and identical(@states, old @states)
+    and identical(@befores, old @befores)
   claim if result is some(change) {
     @town.rules.is_permitted(@population(), change)
   } else {

@@ -16,8 +16,9 @@ internal type Town<Agent: Owned> {
   pub readonly scores: List<Score>,
   pub readonly discontented: Set<AgentId>,
   vacancies: Set<PlaceId>,
-  // A count of the changes so far. Each place has the time of the last change in it or next to it,
-  // and each agent the time when it was last found to have no options, or -1.
+  // A count of the changes so far, including those of capacity. Each place has the time of the last
+  // change in it or next to it, or to its capacity, and each agent the time when it was last found
+  // to have no options, or -1.
   time: Int,
   disturbed_at: List<Int>,
   stuck_at: List<Int>,
@@ -361,6 +362,10 @@ internal fn Town.apply(edit self, change: Change) -> List<AgentId> {
 // A score can't see capacities, so only the moves to this place are affected.
 internal fn Town.set_capacity(edit self, place: PlaceId, capacity: Size) {
   proved require @population.can_have_capacity(place, capacity)
+  claim identical(@rules, old @rules) and identical(@scores, old @scores)
+  claim (old @population).differs_only_in_capacities(@population)
+  claim @population.places.capacities
+    == (old @population.places.capacities).with_item_at(place, capacity)
 
   @population.set_capacity(place, capacity)
   if @population.has_vacancy(place) { @vacancies.add(place) } else { @vacancies.swap_remove(place) }
@@ -368,6 +373,20 @@ internal fn Town.set_capacity(edit self, place: PlaceId, capacity: Size) {
   // Those who were stuck have to try it again.
   @time += 1
   @disturbed_at[place] = @time
+
+  prove every agent, score in @scores {
+    identical(some(score), @rules.actual_score(@population, agent))
+  } by {
+    population.capacities_are_unseen(old @population, @population, agent)
+  }
+
+  prove every change: Change {
+    if change.to != place and @rules.is_permitted(@population, change) {
+      @rules.is_permitted(old @population, change)
+    }
+  } by {
+    was_permitted_if_possible(@rules, old @population, @population, change)
+  }
 }
 
 fn stamp(edit times: List<Int>, area: [PlaceId], now: Int) {

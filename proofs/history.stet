@@ -10,3 +10,14 @@ proof fn has_one_beginning(moves: [Move], a: MoveId, b: MoveId, last: MoveId) {
 
   if moves[last].prompted_by() is some(cause) { has_one_beginning(moves, a, b, cause) }
 }
+
+internal proof fn stays_discontented<Agent: Owned>(
+  agent: AgentId,
+  cause: MoveId?,
+  rules: Rules<Agent>,
+  states: [Population<Agent>],
+  next: Population<Agent>,
+) {
+  require was_last_content(agent, cause, rules, states) and not rules.is_content(next, agent)
+  claim was_last_content(agent, cause, rules, states + [next])
+}

@@ -78,3 +78,20 @@ proof fn Survey.settles(self, place: PlaceId, limit: Int) {
     }
   }
 }
+
+internal proof fn same_links_same_routes(
+  a: Places,
+  b: Places,
+  from: PlaceId,
+  to: PlaceId,
+  limit: Int,
+) {
+  require a.links == b.links and a.is_within(from, to, limit)
+  decreases limit
+  claim b.is_within(from, to, limit)
+
+  if from != to
+      and a.links[to].first_where(last => a.is_within(from, last, limit - 1)) is some(last) {
+    same_links_same_routes(a, b, from, last, limit - 1)
+  }
+}

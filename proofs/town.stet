@@ -38,3 +38,30 @@ proof fn far_change_was_permitted<Agent: Owned>(
     }
   }
 }
+
+// Capacities only decide whether there's room for a change.
+proof fn was_permitted_if_possible<Agent: Owned>(
+  rules: Rules<Agent>,
+  before: Population<Agent>,
+  after: Population<Agent>,
+  change: Change,
+) {
+  require before.differs_only_in_capacities(after)
+  require rules.is_permitted(after, change) and before.is_possible(change)
+  claim rules.is_permitted(before, change)
+
+  home = before.homes[change.agent]
+  population.capacities_are_unseen(before, after, change.agent)
+  population.capacities_are_unforeseen(before, after, change)
+  if rules.ask_reach(before.agents[change.agent]) is some(:links(limit)) {
+    survey.same_links_same_routes(after.places, before.places, home, change.to, limit)
+  }
+
+  if change.partner is some(partner) {
+    population.capacities_are_unseen(before, after, partner)
+    population.capacities_are_unforeseen(before, after, before.reversed(change, partner))
+    if rules.ask_reach(before.agents[partner]) is some(:links(limit)) {
+      survey.same_links_same_routes(after.places, before.places, change.to, home, limit)
+    }
+  }
+}
