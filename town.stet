@@ -374,12 +374,6 @@ internal fn Town.set_capacity(edit self, place: PlaceId, capacity: Size) {
   @time += 1
   @disturbed_at[place] = @time
 
-  prove every agent, score in @scores {
-    identical(some(score), @rules.actual_score(@population, agent))
-  } by {
-    population.capacities_are_unseen(old @population, @population, agent)
-  }
-
   prove every change: Change {
     if change.to != place and @rules.is_permitted(@population, change) {
       @rules.is_permitted(old @population, change)

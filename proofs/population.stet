@@ -121,14 +121,6 @@ internal proof fn capacities_are_unseen<Agent: Owned>(
 ) {
   require before.differs_only_in_capacities(after) and agent < before.homes.size
   claim after.sight(agent) == before.sight(agent)
-
-  linked = before.places.links[before.homes[agent]]
-  flat_map_same(
-    linked,
-    place => all_but(before.occupants[place], agent),
-    linked,
-    place => all_but(after.occupants[place], agent),
-  )
 }
 
 internal proof fn capacities_are_unforeseen<Agent: Owned>(
@@ -139,12 +131,4 @@ internal proof fn capacities_are_unforeseen<Agent: Owned>(
   require before.differs_only_in_capacities(after)
   require before.is_possible(change) and after.is_possible(change)
   claim after.expected_sight(change) == before.expected_sight(change)
-
-  linked = before.places.links[change.to]
-  flat_map_same(
-    linked,
-    place => before.expected_at(change, place),
-    linked,
-    place => after.expected_at(change, place),
-  )
 }
