@@ -78,6 +78,32 @@ A run's **choice** says which of its permitted moves and trades an agent takes o
 
 Options that are still tied are equally likely, whether they're moves or trades. A place with no route is farther than any with one, and all such places are equally far.
 
+## Changing a capacity
+To build on an empty lot, add seats or close a place, call `set_capacity(place, capacity)` on a run, and carry on. You can do that before the first move, between moves or once it has settled. To carry on the first example:
+
+```stet
+  lunch.set_capacity(0, 6)  // Two more chairs at the first table.
+  lunch.set_capacity(1, 0) catch e { Console.print("refused: {e}") }
+  _ = lunch.run(max_moves: 1000)
+  for change in lunch.capacity_changes {
+    Console.print("table {change.place} went from {change.old_capacity} to {change.new_capacity}")
+    Console.print("after {change.moves_before} moves")
+  }
+```
+```
+refused: place 1 can't have a capacity of 0 while it holds 4
+table 0 went from 4 to 6
+after 6 moves
+```
+
+- The new capacity counts at once: for the run's `population().places` and its `seat_count`, for what's permitted and who's held back, and for a baseline that you take from that population afterward. So a settled run may no longer be settled.
+- Links, distances and scores stay as they are. The population that the run began with keeps its own capacities, and so does any copy that you took earlier.
+- It isn't a move. The round goes on, moves are numbered as before, and chains carry across it. A move to a new seat is still prompted by the move that unsettled its agent, if one did.
+- `capacity_changes` lists the changes in order. Setting the capacity that a place already has does nothing, and isn't listed.
+- **Nobody is turned out.** A place can shrink only to the number who live there, so it has to be empty to be closed.
+
+A change that can't be made fails with a `CapacityError`, and leaves the run exactly as it was. That's `:no_such_place`, `:negative_capacity`, `:too_many_occupants`, or `:too_many_seats` if the map would have over 2^56.
+
 ## The calls
 Agents, places and moves are numbered from 0.
 
@@ -89,9 +115,10 @@ Agents, places and moves are numbered from 0.
 | `Population(places, agents, homes)` | Agents in the places that you give. Read its `agents`, `homes`, `occupants` and `neighbors(agent)`. |
 | `Population.scattered(places, agents, seed)` | Agents in random seats. |
 | `Rules<Agent> { score, content_at, allows_moves: true, allows_trades: true, reach }` | What agents want and may do. The reach is optional. Ask it `score_of(population, agent)` or `permits(population, change)`, which takes reach into account. |
-| `Simulation(population, rules, seed, choice: :random)` | A run. Read its `moves`, `population()`, `scores()`, `discontented()`, `held_back()` and `is_settled()`. Asking doesn't change the run. |
+| `Simulation(population, rules, seed, choice: :random)` | A run. Read its `moves`, `capacity_changes`, `population()`, `scores()`, `discontented()`, `held_back()` and `is_settled()`. Asking doesn't change the run. |
 | `simulation.step()` | The next `Move`, or none if it's settled. |
 | `simulation.run(max_moves)` | `:settled` or `:out_of_moves`. Call it again to carry on. |
+| `simulation.set_capacity(place, capacity)` | Changes one place's capacity, and lists that as a `CapacityChange`. |
 | `simulation.chains()`, `simulation.chain_from(move)` | Every whole chain, or the one that starts at any move. A `Chain` has `moves` and a `depth`. |
 | `Sorting.of(population, group_of)` | The measures of clustering, with no baseline. |
 | `Clustering.of(population, group_of, baseline)` | The same, each as a `Comparison`. The baseline is optional. |
@@ -141,6 +168,8 @@ With a limited reach, a turn looks only at the places in reach, and under neares
 
 `distance` looks at the places that are no farther than its answer. `held_back()` takes about as long as giving each discontented agent a turn: 0.4 s to find 86,000 among 900,000.
 
+`set_capacity` does the same work on any board, which takes about 0.1 µs on a million places, and 18,000 changes on a 300 by 300 board take 4 ms. But a run shares its map with the population that it began with, and with any copy that you take. If you're still holding one of those, the next change first copies the map, once. That's 3 ms for 90,000 places, and 65 ms for a million.
+
 To watch a run, you can call `run(1)` or `is_settled()` after every move. That takes up to about twice as long as one long run.
 
 ## What's proved
@@ -158,6 +187,12 @@ To watch a run, you can call `run(1)` or `is_settled()` after every move. That t
 - However agents choose, `step` returns none, `is_settled` is true and `run` says `:settled` exactly when no permitted move or trade remains. Otherwise `run` makes just as many moves as it was allowed.
 - `held_back()` lists just those who are held back, in rising order.
 
+**Changes of capacity**
+- `set_capacity` is refused just when the place doesn't exist, the capacity is negative or below the number who live there, or the seats would pass 2^56. A refusal changes nothing at all, and nor does setting the same capacity.
+- Otherwise it sets that one capacity, and adds one entry to `capacity_changes`, with the place, both capacities and the number of moves so far. Nothing else changes that list.
+- It leaves alone the links, everyone's place and score, the moves, what unsettled each agent, and the turns that are left in the round.
+- `seat_count` is always the total of the capacities, and all that's proved above holds after a change too. Each move was permitted under the capacities that the list gives for its time.
+
 **The history**
 - Each move is added to the record, and nothing changes the earlier ones. Replaying them from the start gives the present placement, and so does replaying one `run`'s moves from where it began.
 - A move has its agents' real places and scores, before and after, and lists just those whom it unsettled.
@@ -169,13 +204,13 @@ To watch a run, you can call `run(1)` or `is_settled()` after every move. That t
 ## What's only tested
 - **Chance.** The scattering, the shuffles, the order of turns and the choice of a move are each tested to be fair, by counting outcomes in small cases. So is the independence of the draws that share a seed. Other tests check that a seed repeats its results, and that another seed changes a run or a baseline.
 - **Best and nearest.** It's proved that an agent takes a permitted change if it has one. That it takes the best or the nearest is tested against a slow, plain model, on generated maps. Ties are tested to be fair.
-- **Old seeds.** With no reach or choice given, some runs are compared with ones that were recorded before either existed.
+- **Old seeds.** With no reach or choice given and no change of capacity, some runs are compared with ones that were recorded before any of those existed.
 - **Rounds.** Each discontented agent gets one turn in a round, and one that's unsettled waits for the next unless it has a turn left.
-- **Measures and baselines.** Generated populations are measured by a slow, plain model, and so are their shuffles, under both kinds of `seats`. A `Comparison`'s statistics have tests of their own.
-- **Speed.** Scripts check that watching a run, and measuring a map with crowded places, take about as long as the plain cases do. Another checks that nearby turns take about as long on a million places as on 400, and that 81,000 agents settle within ten seconds, by nearest or with a reach of 3.
-- **The rest.** That's the links that `Places.grid` chooses, `share`, the order of `chains()`, and which error a bad map or placement gets.
+- **Measures and baselines.** Generated populations are measured by a slow, plain model, and so are their shuffles, under both kinds of `seats`. A baseline is tested to follow a change of capacity. A `Comparison`'s statistics have tests of their own.
+- **Speed.** Scripts check that watching a run, and measuring a map with crowded places, take about as long as the plain cases do. One checks that those 18,000 changes of capacity take under a second, and that many changes take about as long on a million places as on 400. Another checks that nearby turns take about as long on a million places as on 400, and that 81,000 agents settle within ten seconds, by nearest or with a reach of 3.
+- **The rest.** That's the links that `Places.grid` chooses, `share`, the order of `chains()`, and which error a bad map, placement or change of capacity gets.
 
-Generated runs are also replayed on the model, which checks the proved rules a second way.
+Generated runs, with and without changes of capacity, are also replayed on the model, which checks the proved rules a second way.
 
 ## What's checked as it runs
 A call panics if a score is NaN, if a reach is negative, if a measurement isn't finite, or if you ask about an agent, a place or a move that doesn't exist, though `permits` just returns false. Each shuffle is checked against the capacities as it's made.
