@@ -191,7 +191,8 @@ To watch a run, you can call `run(1)` or `is_settled()` after every move. That t
 - `set_capacity` is refused just when the place doesn't exist, the capacity is negative or below the number who live there, or the seats would pass 2^56. A refusal changes nothing at all, and nor does setting the same capacity.
 - Otherwise it sets that one capacity, and adds one entry to `capacity_changes`, with the place, both capacities and the number of moves so far. Nothing else changes that list.
 - It leaves alone the links, everyone's place and score, the moves, what unsettled each agent, and the turns that are left in the round.
-- `seat_count` is always the total of the capacities, and all that's proved above holds after a change too. Each move was permitted under the capacities that the list gives for its time.
+- `seat_count` is always the total of the capacities, and every other proved rule still holds after a change.
+- Each move was permitted under the capacities in force when it was made, as `capacity_changes` records them.
 
 **The history**
 - Each move is added to the record, and nothing changes the earlier ones. Replaying them from the start gives the present placement, and so does replaying one `run`'s moves from where it began.
@@ -199,11 +200,11 @@ To watch a run, you can call `run(1)` or `is_settled()` after every move. That t
 - `unsettled_by` is the move that last turned that agent from content to discontented. It's none only if the agent had never been content.
 - A chain has just the moves that its first one led to, in order, and its depth is the longest line of promptings. Every move is in exactly one of `chains()`.
 
-**Where the proofs stop.** They're checked for agents that are Ints, and they take the claims of Stet's own libraries as given. They're about calls that return, so they don't rule out a panic, or a score function that never ends. Of the baseline, they only say that a shuffle is a valid placement of the same agents in the same places.
+**Where the proofs stop.** They cover any score and reach functions, with agents that are Ints. Agents of your own type go through the same code, but the proofs aren't repeated for them. They take the claims of Stet's own libraries as given. They're about calls that return, so they don't rule out a panic, a slow call, or a score function that never ends. Of a baseline, they only say that a shuffle keeps the same agents and the same map.
 
 ## What's only tested
 - **Chance.** The scattering, the shuffles, the order of turns and the choice of a move are each tested to be fair, by counting outcomes in small cases. So is the independence of the draws that share a seed. Other tests check that a seed repeats its results, and that another seed changes a run or a baseline.
-- **Best and nearest.** It's proved that an agent takes a permitted change if it has one. That it takes the best or the nearest is tested against a slow, plain model, on generated maps. Ties are tested to be fair.
+- **Best and nearest.** It's proved that a step makes some permitted move or trade if there is one. That it's the mover's best or nearest is tested against a slow, plain model, on generated maps. Ties are tested to be fair.
 - **Old seeds.** With no reach or choice given and no change of capacity, some runs are compared with ones that were recorded before any of those existed.
 - **Rounds.** Each discontented agent gets one turn in a round, and one that's unsettled waits for the next unless it has a turn left.
 - **Measures and baselines.** Generated populations are measured by a slow, plain model, and so are their shuffles, under both kinds of `seats`. A baseline is tested to follow a change of capacity. A `Comparison`'s statistics have tests of their own.
