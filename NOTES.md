@@ -1,7 +1,7 @@
 # Notes
 
 ## Open questions about the spec
-- **Should closing or shrinking an occupied place turn its agents out?** The ticket speaks of closing a building, and allows any capacity from 0 up, but doesn't say where the residents would go. Here a capacity below the number who live there is refused. Leaving them there would break rule 2, removing them rule 1, and forcing them to move rule 3.
+None.
 
 ## Rules that must always hold
 1. Every agent is in exactly one place.
@@ -35,9 +35,10 @@
 - A change of capacity counts at once, for the run's map, its seats, what's permitted, who's held back and any later baseline. Links and distances stay as they are.
 - A change of capacity isn't a move. The round goes on, so an agent that has had its turn waits for the next. Moves are numbered as before, and chains carry across it.
 - Changes of capacity are listed in order, each with its place, both capacities and the number of moves before it. Setting the capacity that a place already has does nothing, and isn't listed.
-- A change of capacity is refused, with a failure that says why, if the place doesn't exist, the capacity is negative or below the number who live there, or the seats would pass their limit.
+- A capacity below the number who live there is refused, and nobody is turned out. So a place has to be empty to be closed.
+- A change of capacity is also refused if the place doesn't exist, the capacity is negative, or the seats would pass their limit. Each refusal is a failure that says why.
 - A change of capacity belongs to its run. The population that the run began with, and any copy taken earlier, keep their capacities.
-- A change of capacity is about as cheap on a large board as on a small one. But while something else holds the run's map, such as the population that it began with, the next change copies that map once. Copying it as every run is set up would break rule 11.
+- A change of capacity is about as cheap on a large board as on a small one. But while something else holds the run's map, such as the population that it began with, the next change copies that map once. The owner accepts that copy.
 - Repeating a link, or linking a place to itself, changes nothing.
 - A score sees housemates first, and then each linked place by number. Within a place, agents come by number.
 - If nobody has a neighbor, there's no `like_share`. Shuffles in which that happens are left out of that one comparison.
