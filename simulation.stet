@@ -56,6 +56,12 @@ pub type Simulation<Agent: Owned> {
       and (old @befores).is_prefix_of(@befores)
   }
   claim every method except [set_capacity] { @capacity_changes == old @capacity_changes }
+  // A call that adds nothing to the record leaves the run as it was, so it can't affect what follows.
+  claim every pub method {
+    if @moves.size == old @moves.size and @capacity_changes.size == old @capacity_changes.size {
+      @is_same_run(old self)
+    }
+  }
   claim @unsettled_by.size == @town.scores.size
   claim every agent, cause in @unsettled_by { history.names_unsettler(cause, agent, @moves) }
   claim every id, move in @moves { history.is_explained(move, @moves[..id]) }
@@ -65,6 +71,13 @@ pub type Simulation<Agent: Owned> {
       or history.was_last_content(agent, cause, @town.rules, @states)
   }
   claim every id, move in @moves { history.blames_rightly(move, @town.rules, @states[..id + 1]) }
+
+spec fn Simulation.is_same_run(self, other: Simulation<Agent>) -> Bool {
+  @town.is_same_town(other.town)
+    and identical(@rng, other.rng)
+    and @waiting == other.waiting
+    and @unsettled_by == other.unsettled_by
+}
 
 pub fn Simulation.new(
   take population: Population<Agent>,

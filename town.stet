@@ -48,6 +48,17 @@ spec fn lists_the_discontented(listed: Set<AgentId>, scores: [Score], content_at
   }
 }
 
+// This leaves out `stuck_at`, which only saves work. The order of the sets counts, since a turn
+// draws from them.
+internal spec fn Town.is_same_town(self, other: Town<Agent>) -> Bool {
+  identical(@population, other.population)
+    and identical(@rules, other.rules)
+    and @choice == other.choice
+    and identical(@scores, other.scores)
+    and identical(@discontented, other.discontented)
+    and identical(@vacancies, other.vacancies)
+}
+
 internal fn Town.new(
   take population: Population<Agent>,
   take rules: Rules<Agent>,

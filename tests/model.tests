@@ -347,6 +347,44 @@ test "every step agrees with the model while capacities change" (
   _ = replay(if has_reaches { model.with_reaches() } else { model }, seed)
 }
 
+// One thing that a user may do with a run, between changes of capacity.
+type Call = run(Few) | long_run | step | is_settled | held_back
+
+fn Call.make(self, edit simulation: Simulation<Int>) {
+  match self {
+    :run(max_moves) => _ = simulation.run(max_moves)
+    :long_run => _ = simulation.run(30)
+    :step => _ = simulation.step()
+    :is_settled => _ = simulation.is_settled()
+    :held_back => _ = simulation.held_back()
+  }
+}
+
+test "a run can be repeated from its listed changes of capacity, whatever calls made it" (
+  seed: Int,
+  choice: Choice,
+  is_roomy: Bool,
+  has_reaches: Bool,
+  calls: [Call; 16],
+) {
+  world = if is_roomy { roomy_model(seed, 3) } else { random_model(seed, 3, true, true) }
+  var model = if has_reaches { world.with_reaches() } else { world }, rng = random.stream(seed, 2)
+  var first = Simulation(model.population(), model.rules(), seed, choice), again = copy first
+  for call in calls {
+    call.make(edit first)
+    model.homes = first.population().homes.map(home => Int(home))
+    resize(edit first, edit model, edit rng)
+  }
+
+  for id, move in first.moves {
+    for change in first.capacity_changes.filter(change => change.moves_before == id) {
+      again.set_capacity(change.place, change.new_capacity)
+    }
+
+    expect again.step() == move
+  }
+}
+
 test "every option that ties in the model is taken for some seed" (
   seed: Int,
   choice: Choice,
