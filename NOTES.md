@@ -10,11 +10,11 @@ None.
 4. However agents choose, the population is called settled exactly when no permitted move or trade remains.
 5. The history tells what happened: replaying it gives the final placement, and a move is blamed only on the earlier move that unsettled its mover.
 6. The baseline has the same agents and places as the population, and favors no arrangement.
-7. The same inputs and seed give the same results.
+7. The same inputs, seed and changes of capacity give the same run, however it's split up or watched. A call that makes no move and changes no capacity leaves the run as it was.
 8. Nobody ever goes beyond its reach in one move, as mover or as partner.
 9. With no reach or choice given, every seed gives the results that it gave before there were any.
 10. A refused change of capacity leaves the run exactly as it was.
-11. A run in which no capacity changes gives the results that it gave before capacities could change, and as quickly.
+11. A run in which no capacity changes gives the moves, chains, distances and held-back agents that it always has, and settles as quickly.
 
 ## Other rules
 - Both traders must be discontented. So a population can be settled while a contented agent could still gain by a trade.
@@ -33,7 +33,7 @@ None.
 - An agent that's unsettled during a round waits for the next, unless it still has a turn left in this one.
 - A place may have a capacity of 0. The capacities may add up to 2^56 at most.
 - A change of capacity counts at once, for the run's map, its seats, what's permitted, who's held back and any later baseline. Links and distances stay as they are.
-- A change of capacity isn't a move. The round goes on, so an agent that has had its turn waits for the next. Moves are numbered as before, and chains carry across it.
+- A change of capacity isn't a move. The round goes on from the last move that was made, even if the run was found to be settled since. So whoever had a turn left then goes first, and the others wait for the next round. Moves are numbered as before, and chains carry across it.
 - Changes of capacity are listed in order, each with its place, both capacities and the number of moves before it. Setting the capacity that a place already has does nothing, and isn't listed.
 - A capacity below the number who live there is refused, and nobody is turned out. So a place has to be empty to be closed.
 - A change of capacity is also refused if the place doesn't exist, the capacity is negative, or the seats would pass their limit. Each refusal is a failure that says why.

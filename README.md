@@ -98,7 +98,8 @@ after 6 moves
 
 - The new capacity counts at once: for the run's `population().places` and its `seat_count`, for what's permitted and who's held back, and for a baseline that you take from that population afterward. So a settled run may no longer be settled.
 - Links, distances and scores stay as they are. The population that the run began with keeps its own capacities, and so does any copy that you took earlier.
-- It isn't a move. The round goes on, moves are numbered as before, and chains carry across it. A move to a new seat is still prompted by the move that unsettled its agent, if one did.
+- It isn't a move. Moves are numbered as before, and chains carry across it. A move to a new seat is still prompted by the move that unsettled its agent, if one did.
+- The round goes on from the last move that was made, so whoever still had a turn left then goes first. A `run` or a `step` that makes no move uses up nobody's turn. So the same inputs, seed and changes give the same run, however you split it up or watch it.
 - `capacity_changes` lists the changes in order. Setting the capacity that a place already has does nothing, and isn't listed.
 - **Nobody is turned out.** A place can shrink only to the number who live there, so it has to be empty to be closed.
 
@@ -185,6 +186,7 @@ To watch a run, you can call `run(1)` or `is_settled()` after every move. That t
 - Whoever changes place was discontented, and scores higher once the move is made. In a trade that's true of both.
 - Nobody goes beyond its reach in one move, as mover or as partner. `permits` is true of just the changes that the model permits, reach included.
 - However agents choose, `step` returns none, `is_settled` is true and `run` says `:settled` exactly when no permitted move or trade remains. Otherwise `run` makes just as many moves as it was allowed.
+- A `run` or a `step` that makes no move leaves the run as it was, including the turns that are left and the random numbers to come. All that it keeps is a note of who was stuck, which is proved not to change what's permitted.
 - `held_back()` lists just those who are held back, in rising order.
 
 **Changes of capacity**
@@ -206,6 +208,7 @@ To watch a run, you can call `run(1)` or `is_settled()` after every move. That t
 - **Chance.** The scattering, the shuffles, the order of turns and the choice of a move are each tested to be fair, by counting outcomes in small cases. So is the independence of the draws that share a seed. Other tests check that a seed repeats its results, and that another seed changes a run or a baseline.
 - **Best and nearest.** It's proved that a step makes some permitted move or trade if there is one. That it's the mover's best or nearest is tested against a slow, plain model, on generated maps. Ties are tested to be fair.
 - **Old seeds.** With no reach or choice given and no change of capacity, some runs are compared with ones that were recorded before any of those existed.
+- **Watching.** Generated runs, made with any mix of long runs, steps, questions and changes of capacity, are repeated a move at a time from their listed changes, and have to give the same moves.
 - **Rounds.** Each discontented agent gets one turn in a round, and one that's unsettled waits for the next unless it has a turn left.
 - **Measures and baselines.** Generated populations are measured by a slow, plain model, and so are their shuffles, under both kinds of `seats`. A baseline is tested to follow a change of capacity. A `Comparison`'s statistics have tests of their own.
 - **Speed.** Scripts check that watching a run, and measuring a map with crowded places, take about as long as the plain cases do. One checks that those 18,000 changes of capacity take under a second, and that many changes take about as long on a million places as on 400. Another checks that nearby turns take about as long on a million places as on 400, and that 81,000 agents settle within ten seconds, by nearest or with a reach of 3.

@@ -56,7 +56,7 @@ pub type Simulation<Agent: Owned> {
       and (old @befores).is_prefix_of(@befores)
   }
   claim every method except [set_capacity] { @capacity_changes == old @capacity_changes }
-  // A call that adds nothing to the record leaves the run as it was, so it can't affect what follows.
+  // A call that adds nothing to the record leaves the run as it was.
   claim every pub method {
     if @moves.size == old @moves.size and @capacity_changes.size == old @capacity_changes.size {
       @is_same_run(old self)
@@ -321,7 +321,8 @@ fn relocation<Agent: Owned>(town: Town<Agent>, before: Standing, causes: [MoveId
 }
 
 // In a round, each agent who was discontented at its start gets one turn, in a random order. Only a
-// whole round with no change shows that there's none to be had.
+// whole round with no change shows that there's none to be had. In that case the turns and the
+// draws aren't used up, so after a change of capacity the round goes on from the last move.
 fn Simulation.next_change(edit self) -> Change? {
   claim identical(@population(), old @town.population) and identical(@town.rules, old @town.rules)
   claim identical(@moves, old @moves)
@@ -330,39 +331,49 @@ fn Simulation.next_change(edit self) -> Change? {
   claim if result is some(change) {
     @town.rules.is_permitted(@population(), change)
   } else {
-    @town.rules.permits_nothing(@population())
+    @town.rules.permits_nothing(@population()) and @is_same_run(old self)
   }
 
-  if take_turns(edit @town, edit @waiting, edit @rng) is some(change) { return change }
+  var rng = copy @rng
+  if take_turns(edit @town, edit @waiting, edit rng) is some(change) {
+    @rng = rng
+    return change
+  }
 
-  @waiting = @town.discontented.keys()
-  @rng.shuffle(edit @waiting)
+  var round = @town.discontented.keys()
+  rng.shuffle(edit round)
 
   // The new round leaves out nobody who could move.
   prove every change: Change {
-    if @town.rules.is_permitted(@town.population, change) { @waiting.has(change.agent) }
+    if @town.rules.is_permitted(@town.population, change) { round.has(change.agent) }
   } by {
     prove @town.discontented.has(change.agent)
   }
 
-  take_turns(edit @town, edit @waiting, edit @rng)
+  change = try take_turns(edit @town, edit round, edit rng)
+  @waiting = round
+  @rng = rng
+  change
 }
 
-// Gives turns to those who are waiting, until one finds a change.
+// Gives turns to those who are waiting, until one finds a change. If none does, all still wait.
 fn take_turns<Agent: Owned>(
   edit town: Town<Agent>,
   edit waiting: List<AgentId>,
   edit rng: Rng,
 ) -> Change? {
-  claim identical(town.population, old town.population) and identical(town.rules, old town.rules)
+  claim town.is_same_town(old town)
   claim if result is some(change) {
     town.rules.is_permitted(town.population, change)
   } else {
-    every agent in old waiting { town.is_stuck(agent) }
+    waiting == old waiting and every agent in waiting { town.is_stuck(agent) }
   }
 
-  while waiting.pop() is some(agent) {
-    if town.choose(agent, edit rng) is some(change) { return change }
+  for at in reverse 0..waiting.size {
+    if town.choose(waiting[at], edit rng) is some(change) {
+      waiting.truncate(at)
+      return change
+    }
   }
 
   none

@@ -217,7 +217,7 @@ fn Town.candidate(self, agent: AgentId, index: Int) -> Change {
 
 // Picks a change for an agent's turn, and remembers it if there's none.
 internal fn Town.choose(edit self, agent: AgentId, edit rng: Rng) -> Change? {
-  claim identical(@population, old @population) and identical(@rules, old @rules)
+  claim @is_same_town(old self)
   claim if result is some(change) {
     @rules.is_permitted(@population, change)
   } else {
