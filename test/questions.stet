@@ -1,0 +1,34 @@
+// Asking about a large run shouldn't take much longer than making it.
+
+import neighbors { Places, Population, Reach, Rules, Score, Simulation, Surroundings }
+
+fn like_share(group: Int, around: Surroundings<Int>) -> Score {
+  around.share(other => other == group) else 0.0
+}
+
+fn same_for_all(_group: Int, reach: Reach) -> Reach { reach }
+
+// The board is 90% full.
+fn settled(side: Size, content_at: Score, reach: Reach, move_count: Size) -> Simulation<Int> {
+  agents = List.filled_by(side * side * 9 / 10, index => index % 2)
+  start = Population.scattered(Places.grid(side, side, wraps: true), agents, 1)
+  rules = Rules<Int> { score: like_share, content_at, reach: same_for_all(_, reach) }
+  var simulation = Simulation(start, rules, 1)
+  if simulation.run(move_count) != :settled or simulation.moves.size != move_count {
+    panic("it didn't settle after {move_count} moves")
+  }
+
+  simulation
+}
+
+fn check_held_back() {
+  simulation = settled(300, 1.0, :links(1), 45_475)
+  began = Clock.monotonic()
+  count = simulation.held_back().size
+  taken = Clock.monotonic() - began
+  if count != 62_861 or taken > 2s { panic("{count} were found to be held back, in {taken}") }
+}
+
+fn main() {
+  check_held_back()
+}
