@@ -27,6 +27,7 @@ None.
 - Best takes the highest score, and then the nearest. Nearest takes the nearest that would make the agent content, or else the nearest gain, and then the highest score. Places with no route are all equally far, and farther than any other.
 - Only the agent whose turn it is chooses, by its own score. Options that are still tied are equally likely. A place with room is one option, however many seats are free, and each partner is another.
 - An agent is held back if it has no permitted move or trade, but would have one if everybody's reach were unlimited. So a partner's short reach can hold back an agent whose own is unlimited.
+- Asking who's held back takes a second or two at most on a 300 by 300 board where the discontented are all drawn by the same few places, unless it has to look through long reaches first. It may be slow when thousands would have nowhere better to go even with an unlimited reach.
 - A short reach, or a satisfying place nearby under nearest, makes a turn about as cheap on a large board as on a small one.
 - A trade whose two agents were unsettled by different moves belongs to the later one's chain, so each move is in exactly one whole chain. Each trader's own cause is still recorded.
 - A trade counts as one move, toward a run's limit and in a chain.

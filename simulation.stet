@@ -135,9 +135,9 @@ pub fn Simulation.held_back(self) -> List<AgentId> {
     result.has(agent) == @town.rules.holds_back(@population(), agent)
   }
 
-  var held = List<AgentId>(), guesses = copy @rng
+  var held = List<AgentId>(), lures = List<Size>(), guesses = copy @rng
   for agent in @discontented() {
-    if @town.is_held_back(agent, edit guesses) { held.push(agent) }
+    if @town.is_held_back(agent, edit lures, edit guesses) { held.push(agent) }
   }
 
   held

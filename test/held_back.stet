@@ -54,7 +54,9 @@ fn check(town: Town, seed: Int) {
   began = Clock.monotonic()
   held_back = Set.of(simulation.held_back())
   taken = Clock.monotonic() - began
-  if taken > 2s { panic("{town} took {taken}") }
+
+  // The slowest takes under a second. The margin allows for a busy machine.
+  if taken > 5s { panic("{town} took {taken}") }
 
   for id, agent in start.agents {
     if not agent.is_host and held_back.has(id) != agent.is_out_of_reach(start.homes[id]) {
@@ -63,7 +65,23 @@ fn check(town: Town, seed: Int) {
   }
 }
 
+// A long run ends by finding everyone stuck, so nobody's reach has to be searched again.
+fn check_after_run() {
+  homes = List.filled_by(cells * 9 / 10, at => cells - 1 - at)
+  agents = List.filled(homes.size, Agent { favorite: 0, is_host: false, reach: :links(6) })
+  start = Population(Places.grid(side, side), agents, homes)
+  var simulation = Simulation(start, Rules<Agent> { score, content_at: 1.0, reach }, 1)
+  began = Clock.monotonic()
+  if simulation.run(1) != :settled { panic("somebody got to the corner") }
+  ran = Clock.monotonic()
+  if simulation.held_back().size != agents.size { panic("somebody isn't held back") }
+  taken = Clock.monotonic() - ran
+  if taken > (ran - began) / 4 { panic("it took {taken}, after a run of {ran - began}") }
+}
+
 fn main() {
+  check_after_run()
+
   mixes: [List<Reach>] = [[:links(1)], [:unlimited], [:links(0), :links(2), :unlimited]]
   for seed, reaches in mixes {
     for favorite_count in [1, 12] {

@@ -29,6 +29,4 @@ fn check_held_back() {
   if count != 62_861 or taken > 2s { panic("{count} were found to be held back, in {taken}") }
 }
 
-fn main() {
-  check_held_back()
-}
+fn main() { check_held_back() }
