@@ -29,4 +29,16 @@ fn check_held_back() {
   if count != 62_861 or taken > 2s { panic("{count} were found to be held back, in {taken}") }
 }
 
-fn main() { check_held_back() }
+fn check_chains() {
+  simulation = settled(600, 0.5, :unlimited, 110_007)
+  began = Clock.monotonic()
+  var total = 0
+  for id in 0..simulation.moves.size { total += simulation.chain_from(id).moves.size }
+  taken = Clock.monotonic() - began
+  if total != 242_903 or taken > 2s { panic("the chains held {total} moves, and took {taken}") }
+}
+
+fn main() {
+  check_held_back()
+  check_chains()
+}
