@@ -30,6 +30,7 @@ None.
 - Asking who's held back takes a second or two at most on a 300 by 300 board where the discontented are all drawn by the same few places, unless it has to look through long reaches first. It may be slow when thousands would have nowhere better to go even with an unlimited reach.
 - A short reach, or a satisfying place nearby under nearest, makes a turn about as cheap on a large board as on a small one.
 - A trade whose two agents were unsettled by different moves belongs to the later one's chain, so each move is in exactly one whole chain. Each trader's own cause is still recorded.
+- Asking for a move's chain takes time in keeping with that chain's size, however many other moves there are, and even partway through a run.
 - A trade counts as one move, toward a run's limit and in a chain.
 - An agent that's unsettled during a round waits for the next, unless it still has a turn left in this one.
 - A place may have a capacity of 0. The capacities may add up to 2^56 at most.

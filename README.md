@@ -167,6 +167,8 @@ With a limited reach, a turn looks only at the places in reach, and under neares
 - Nearest with an unlimited reach, when nowhere nearby is enough. If 75% are wanted, 9,000 agents take 3 s.
 - A reach that's limited but covers the map. With 1,000 links, 9,000 agents take 4 s at random, so use `:unlimited` if that's what you mean.
 
+`chain_from` takes time in keeping with the chain's own size, during a run or after it. Asking for the chain of each of the 306,595 moves that settle 900,000 agents takes 0.07 s in all.
+
 `distance` looks at the places that are no farther than its answer.
 
 `held_back()` is quick if the discontented have plenty of better places, or are all drawn by the same few. With a reach of 1 and 100% wanted, it finds 62,861 among 81,000 in 0.04 s. It's slower in two cases:
@@ -215,7 +217,7 @@ To watch a run, you can call `run(1)` or `is_settled()` after every move. That t
 - **Watching.** Generated runs, made with any mix of long runs, steps, questions and changes of capacity, are repeated a move at a time from their listed changes, and have to give the same moves.
 - **Rounds.** Each discontented agent gets one turn in a round, and one that's unsettled waits for the next unless it has a turn left.
 - **Measures and baselines.** Generated populations are measured by a slow, plain model, and so are their shuffles, under both kinds of `seats`. A baseline is tested to follow a change of capacity. A `Comparison`'s statistics have tests of their own.
-- **Speed.** Scripts check that watching a run, and measuring a map with crowded places, take about as long as the plain cases do. One checks that those 18,000 changes of capacity take under a second, and that many changes take about as long on a million places as on 400. Another checks that nearby turns take about as long on a million places as on 400, and that 81,000 agents settle within ten seconds, by nearest or with a reach of 3. Two more time `held_back()`, on that board of 81,000 and on others where a few places draw everyone.
+- **Speed.** Scripts check that watching a run, and measuring a map with crowded places, take about as long as the plain cases do. One checks that those 18,000 changes of capacity take under a second, and that many changes take about as long on a million places as on 400. Another checks that nearby turns take about as long on a million places as on 400, and that 81,000 agents settle within ten seconds, by nearest or with a reach of 3. Two more time `held_back()`, on that board of 81,000 and on others where a few places draw everyone. `chain_from` is timed on a board of 324,000, and on chains of many lengths as a run goes on.
 - **The rest.** That's the links that `Places.grid` chooses, `share`, the order of `chains()`, and which error a bad map, placement or change of capacity gets.
 
 Generated runs, with and without changes of capacity, are also replayed on the model, which checks the proved rules a second way.

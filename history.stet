@@ -211,27 +211,55 @@ internal spec fn are_all_chains(chains: [Chain], moves: [Move]) -> Bool {
     }
 }
 
-internal fn chain_from(moves: [Move], first: MoveId) -> Chain {
+// Whether there's a list for each move, of just the later ones that it prompted.
+internal spec fn lists_promptings(prompted: [List<MoveId>], moves: [Move]) -> Bool {
+  opaque
+  prompted.size == moves.size and every cause, listed in prompted {
+    every id: MoveId {
+      listed.has(id) == (cause < id < moves.size and moves[id].prompted_by() == cause)
+    }
+  }
+}
+
+// Brings the lists of promptings up to date with a move that's about to follow the earlier ones.
+internal fn add_prompting(edit prompted: List<List<MoveId>>, earlier: [Move], move: Move) {
+  proved require lists_promptings(prompted, earlier)
+  claim lists_promptings(prompted, earlier + [move])
+
+  if move.prompted_by() is some(cause) { prompted[cause].push(earlier.size) }
+  prompted.push([])
+}
+
+// Follows the promptings outward, one depth at a time, and so looks at no move outside the chain.
+internal fn chain_from(moves: [Move], prompted: [List<MoveId>], first: MoveId) -> Chain {
   require first < moves.size
+  proved require lists_promptings(prompted, moves)
   claim is_chain_from(result, moves, first)
 
-  var depths = Map<MoveId, Size>.of_pairs([(first, 0)]), deepest: Size = 0
-  for id in first + 1..moves.size {
-    invariant is_rising(depths.keys())
-    invariant every each, depth in depths {
-      each < id and depth <= deepest and distance(moves, first, each) == depth
+  var found = Set.of([first]), deepest: List<MoveId> = [first], depth: Size = 0
+  loop {
+    invariant not deepest.is_empty()
+    invariant every id: MoveId { deepest.has(id) == (distance(moves, first, id) == depth) }
+    invariant every id: MoveId {
+      found.has(id) == (distance(moves, first, id) is some(count) and count <= depth)
     }
 
-    invariant every each in 0..id { depths.has(each) or distance(moves, first, each) is none }
-    invariant any each in depths.keys() { distance(moves, first, each) == deepest }
+    next = deepest.flat_map(id => prompted[id])
+    prove every id: MoveId { next.has(id) == (distance(moves, first, id) == depth + 1) }
 
-    cause = moves[id].prompted_by() else continue
-    depth = (depths.get(cause) else continue) + 1
-    depths[id] = depth
-    deepest = max(deepest, depth)
+    if next.is_empty() { break }
+    found.extend(next)
+    deepest = next
+    depth += 1
   }
 
-  Chain { moves: depths.keys(), depth: deepest }
+  prove every id: MoveId {
+    if distance(moves, first, id) is some(count) { count <= depth }
+  } by {
+    has_no_gap(moves, first, id, depth)
+  }
+
+  Chain { moves: found.keys().sorted(), depth }
 }
 
 data Position { chain: Size, depth: Size }

@@ -24,5 +24,8 @@ test "chains branch and interleave" {
     Chain { moves: [6], depth: 0 },
   ]
 
-  expect chain_from(moves, 2) == Chain { moves: [2, 4], depth: 1 }
+  var prompted = List<List<MoveId>>()
+  for id, each in moves { add_prompting(edit prompted, moves[..id], each) }
+  expect chain_from(moves, prompted, 0) == Chain { moves: [0, 2, 4, 5], depth: 2 }
+  expect chain_from(moves, prompted, 2) == Chain { moves: [2, 4], depth: 1 }
 }

@@ -18,6 +18,8 @@ pub type Simulation<Agent: Owned> {
   // For each agent, the latest move that unsettled it.
   unsettled_by: List<MoveId?>,
   pub readonly moves: List<Move>,
+  // For each move, those that it has prompted.
+  prompted: List<List<MoveId>>,
   pub readonly capacity_changes: List<CapacityChange>,
   // The population at the start, and just after each move. It takes no room in a running program.
   states: ProofOnly<List<Population<Agent>>>,
@@ -65,6 +67,7 @@ pub type Simulation<Agent: Owned> {
   claim @unsettled_by.size == @town.scores.size
   claim every agent, cause in @unsettled_by { history.names_unsettler(cause, agent, @moves) }
   claim every id, move in @moves { history.is_explained(move, @moves[..id]) }
+  claim history.lists_promptings(@prompted, @moves)
   // A cause is never stale, and never left out.
   claim every agent, cause in @unsettled_by {
     @town.rules.is_content(@town.population, agent)
@@ -97,6 +100,7 @@ pub fn Simulation.new(
     waiting: [],
     unsettled_by,
     moves: [],
+    prompted: [],
     capacity_changes: [],
     states: proof_only([start]),
     befores: proof_only([]),
@@ -228,6 +232,7 @@ pub fn Simulation.step(edit self) -> Move? {
     history.stays_discontented(agent, cause, rules, @states, @town.population)
   }
 
+  history.add_prompting(edit @prompted, @moves, move)
   @moves.push(move)
   @states = proof_only(@states + [@town.population])
   @befores = proof_only(@befores + [before])
@@ -268,12 +273,12 @@ pub fn Simulation.set_capacity(edit self, place: Int, capacity: Int) fails Capac
   @capacity_changes.push(change)
 }
 
-// Returns the chain that a move began. It takes time in proportion to the moves made since.
+// Returns the chain that a move began. It takes time in keeping with that chain's size.
 pub fn Simulation.chain_from(self, move: MoveId) -> Chain {
   require move < @moves.size
   claim history.is_chain_from(result, @moves, move)
 
-  history.chain_from(@moves, move)
+  history.chain_from(@moves, @prompted, move)
 }
 
 // Returns a chain for each move that no other prompted. Every move is in exactly one of them.

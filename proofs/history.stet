@@ -11,6 +11,17 @@ proof fn has_one_beginning(moves: [Move], a: MoveId, b: MoveId, last: MoveId) {
   if moves[last].prompted_by() is some(cause) { has_one_beginning(moves, a, b, cause) }
 }
 
+// If no move is just one prompting beyond a depth, none is any farther.
+proof fn has_no_gap(moves: [Move], first: MoveId, last: MoveId, depth: Size) {
+  require every id: MoveId { distance(moves, first, id) != depth + 1 }
+  decreases last
+  claim if distance(moves, first, last) is some(count) { count <= depth }
+
+  if last < moves.size and moves[last].prompted_by() is some(cause) and cause < last {
+    has_no_gap(moves, first, cause, depth)
+  }
+}
+
 internal proof fn stays_discontented<Agent: Owned>(
   agent: AgentId,
   cause: MoveId?,
