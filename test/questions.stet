@@ -38,7 +38,20 @@ fn check_chains() {
   if total != 242_903 or taken > 2s { panic("the chains held {total} moves, and took {taken}") }
 }
 
+fn check_distances() {
+  simulation = settled(300, 0.5, :unlimited, 27_240)
+  places = simulation.population().places
+  began = Clock.monotonic()
+  total = simulation.moves.sum(move => {
+    places.distance(move.mover.from, move.mover.to) else panic("a board has no islands")
+  })
+
+  taken = Clock.monotonic() - began
+  if total != 2_716_779 or taken > 5s { panic("the moves went {total} links, and took {taken}") }
+}
+
 fn main() {
   check_held_back()
   check_chains()
+  check_distances()
 }
