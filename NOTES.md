@@ -23,6 +23,8 @@ None.
 - Measurements are compared exactly, with no allowance for rounding.
 - Two kinds of town may be slow: those where thousands stay stuck while a few keep moving, and those with very crowded places.
 - A distance is the fewest links between two places, through any others, even full ones and those of capacity 0. With no route there's none.
+- A distance is quick to tell on a board, with or without diagonals and wrapping. On any other map it may take a search.
+- Two maps with the same capacities and links are equal, however they were made.
 - A move has to be within the mover's reach, counted from where it lives now, and a trade within the reach of both. Only an unlimited reach gets to a place with no route. Baselines ignore reach.
 - Best takes the highest score, and then the nearest. Nearest takes the nearest that would make the agent content, or else the nearest gain, and then the highest score. Places with no route are all equally far, and farther than any other.
 - Only the agent whose turn it is chooses, by its own score. Options that are still tied are equally likely. A place with room is one option, however many seats are free, and each partner is another.

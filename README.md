@@ -169,7 +169,7 @@ With a limited reach, a turn looks only at the places in reach, and under neares
 
 `chain_from` takes time in keeping with the chain's own size, during a run or after it. Asking for the chain of each of the 306,595 moves that settle 900,000 agents takes 0.07 s in all.
 
-`distance` looks at the places that are no farther than its answer.
+On a board, `distance` is worked out from rows and columns, so the 27,240 moves that settle a 300 by 300 board are measured in under 1 ms. A board is any map with just the links that `Places.grid` gives, whatever its capacities. On any other map, it looks at the places that are no farther than its answer. With one link taken out of that board, the same distances take 130 s, or 5 ms each.
 
 `held_back()` is quick if the discontented have plenty of better places, or are all drawn by the same few. With a reach of 1 and 100% wanted, it finds 62,861 among 81,000 in 0.04 s. It's slower in two cases:
 - **Thousands would have nowhere better to go, even with an unlimited reach.** Each of them has to be tried at every vacancy and in every trade. With a reach of 1 and no score that's enough, that's 2,900 of 9,000 agents, which takes 3 s, or 8,000 of 20,250, which takes 30 s.
@@ -185,7 +185,7 @@ To watch a run, you can call `run(1)` or `is_settled()` after every move. That t
 - A new population has the places, the agents and the homes that you gave, and is refused only if they don't fit. `scattered` keeps the places and the agents, and is refused only if there are too few seats.
 - Every agent is in exactly one place, and no place is over its capacity.
 - An agent's neighbors are just the others in its place and in the linked ones.
-- `distance` is the fewest links between two places, and is none only if there's no route.
+- `distance` is the fewest links between two places, and is none only if there's no route. That covers a board's quick answer too.
 
 **Scores and moves**
 - An agent's score is what your function returns for that agent, its place, its housemates and those next door. `scores()` and `discontented()` are never out of date.
@@ -217,8 +217,8 @@ To watch a run, you can call `run(1)` or `is_settled()` after every move. That t
 - **Watching.** Generated runs, made with any mix of long runs, steps, questions and changes of capacity, are repeated a move at a time from their listed changes, and have to give the same moves.
 - **Rounds.** Each discontented agent gets one turn in a round, and one that's unsettled waits for the next unless it has a turn left.
 - **Measures and baselines.** Generated populations are measured by a slow, plain model, and so are their shuffles, under both kinds of `seats`. A baseline is tested to follow a change of capacity. A `Comparison`'s statistics have tests of their own.
-- **Speed.** Scripts check that watching a run, and measuring a map with crowded places, take about as long as the plain cases do. One checks that those 18,000 changes of capacity take under a second, and that many changes take about as long on a million places as on 400. Another checks that nearby turns take about as long on a million places as on 400, and that 81,000 agents settle within ten seconds, by nearest or with a reach of 3. Two more time `held_back()`, on that board of 81,000 and on others where a few places draw everyone. `chain_from` is timed on a board of 324,000, and on chains of many lengths as a run goes on.
-- **The rest.** That's the links that `Places.grid` chooses, `share`, the order of `chains()`, and which error a bad map, placement or change of capacity gets.
+- **Speed.** Scripts check that watching a run, and measuring a map with crowded places, take about as long as the plain cases do. One checks that those 18,000 changes of capacity take under a second, and that many changes take about as long on a million places as on 400. Another checks that nearby turns take about as long on a million places as on 400, and that 81,000 agents settle within ten seconds, by nearest or with a reach of 3. Two more time `held_back()`, on that board of 81,000 and on others where a few places draw everyone. `chain_from` is timed on a board of 324,000, and on chains of many lengths as a run goes on. `distance` is timed on boards of many shapes, with and without diagonals and wrapping.
+- **The rest.** That's the links that `Places.grid` chooses, that they're recognized as a board's, `share`, the order of `chains()`, and which error a bad map, placement or change of capacity gets.
 
 Generated runs, with and without changes of capacity, are also replayed on the model, which checks the proved rules a second way.
 

@@ -1,5 +1,6 @@
 // The map: how many agents each place holds, and which places are next to each other.
 
+import ./board { Board }
 import ./survey { Survey }
 
 // Places are numbered from 0, in the order that they were given.
@@ -23,6 +24,8 @@ pub type Places {
   pub readonly links: List<List<PlaceId>>,
   // The total of the capacities. A seat is room for one agent.
   pub readonly seat_count: Size,
+  // The checkerboard that the links make, if they make one.
+  board: Board?,
 }
   claim @links.size == @capacities.size
   claim @seat_count == @capacities.sum()
@@ -33,6 +36,9 @@ pub type Places {
     }
   }
   claim every linked in @links { is_rising(linked) }
+  claim if @board is some(board) { board.has_links(@links) }
+
+Places is Equal
 
 internal spec fn is_rising(ids: [Size]) -> Bool {
   every j in 0..ids.size {
@@ -63,7 +69,9 @@ pub fn Places.new(capacities: [Int], links: [(Int, Int)]) -> Places fails Places
     if not (0 <= a < sizes.size and 0 <= b < sizes.size) { fail :bad_link(a, b) }
   }
 
-  Places { capacities: sizes, links: links_by_place(sizes.size, links), seat_count }
+  by_place = links_by_place(sizes.size, links)
+  board = Board.of(by_place)
+  Places { capacities: sizes, links: by_place, seat_count, board }
 }
 
 // Whether the places that are linked are just the pairs that were given, in either order.
@@ -150,6 +158,11 @@ internal fn Places.set_capacity(edit self, place: PlaceId, capacity: Size) {
 pub fn Places.distance(self, from: PlaceId, to: PlaceId) -> Size? {
   require from < @count() and to < @count()
   claim @is_distance(from, to, result)
+
+  if @board is some(board) {
+    proof board.gives_distance(self, from, to)
+    return board.distance(from, to)
+  }
 
   var survey = Survey(self, from)
   survey.distance_to(to)

@@ -52,6 +52,35 @@ test "a grid links just the cells that touch, and its distances are counted in s
   }
 }
 
+fn pairs_of(places: Places) -> List<(Int, Int)> {
+  var pairs = List<(Int, Int)>()
+  for a, linked in places.links {
+    for b in linked.filter(b => b > a) { pairs.push((a, b)) }
+  }
+
+  pairs
+}
+
+test "every grid with a link is seen to be a board, and equals the same map made by hand" {
+  grid = Places.grid(each(0..6), each(0..6), 1, each(false, true), each(false, true))
+  expect (grid.board is not none) == (grid.count() > 1)
+  expect grid == Places(List.filled(grid.count(), 1), pairs_of(grid).reversed())
+}
+
+test "a board with one link more or less has the distances that a search finds" {
+  grid = Places.grid(4, 3, 1, each(false, true), each(false, true))
+  b = each(1..12)
+  link = (each(0..b), b)
+  var pairs = pairs_of(grid)
+  if pairs.has(link) { pairs.retain(pair => pair != link) } else { pairs.push(link) }
+
+  places = Places(List.filled(12, 1), pairs)
+  for from in 0..12 {
+    var survey = Survey(places, from)
+    for to in 0..12 { expect places.distance(from, to) == survey.distance_to(to) }
+  }
+}
+
 test "a board's opposite corners are nearer with diagonals, and nearer still with wrapping" {
   expect Places.grid(5, 5).distance(0, 24) == 4
   expect Places.grid(5, 5, diagonals: false).distance(0, 24) == 8
