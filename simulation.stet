@@ -224,6 +224,7 @@ pub fn Simulation.step(edit self) -> Move? {
       or history.was_last_content(agent, cause, rules, @states)
   }
 
+  // So each cause is still right once this move's population is added to the states.
   prove every agent, cause in @unsettled_by {
     if not rules.is_content(@town.population, agent) {
       history.was_last_content(agent, cause, rules, @states + [@town.population])

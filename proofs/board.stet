@@ -6,8 +6,6 @@ internal proof fn Board.gives_distance(self, places: Places, from: PlaceId, to: 
   require @has_links(places.links) and from < places.links.size and to < places.links.size
   claim places.is_distance(from, to, @distance(from, to))
 
-  @numbers_place(from)
-  @numbers_place(to)
   prove every limit: Int {
     places.is_within(from, to, limit) == (@distance(from, to) <= limit)
   } by {
@@ -22,15 +20,11 @@ proof fn Board.has_no_shortcut(self, places: Places, from: PlaceId, to: PlaceId,
   decreases limit
   claim if places.is_within(from, to, limit) { @steps(@cell(from), @cell(to)) <= limit }
 
-  @numbers_place(from)
-  @numbers_place(to)
   if limit >= 0
       and from != to
       and places.links[to].first_where(last => places.is_within(from, last, limit - 1))
         is some(last) {
     @has_no_shortcut(places, from, last, limit - 1)
-    @numbers_place(last)
-    prove @steps(@cell(to), @cell(last)) == 1
     @detour_is_no_shorter(@cell(from), @cell(last), @cell(to))
   }
 }
@@ -41,12 +35,9 @@ proof fn Board.has_route(self, places: Places, from: PlaceId, to: PlaceId, limit
   decreases limit
   claim if @steps(@cell(from), @cell(to)) <= limit { places.is_within(from, to, limit) }
 
-  @numbers_place(from)
-  @numbers_place(to)
   if from != to and @steps(@cell(from), @cell(to)) <= limit {
     last = @step_toward(@cell(to), @cell(from))
     @numbers_cell(last)
-    prove places.links[to].has(@place(last))
     @has_route(places, from, @place(last), limit - 1)
   }
 }
@@ -78,11 +69,6 @@ spec fn Board.nearer(self, at: Size, goal: Size, length: Length) -> Size {
   if at == goal { return at }
   is_direct = @gap(at, goal, length) == (at - goal).abs()
   around(at, length)[if (at < goal) == is_direct { 2 } else { 0 }]
-}
-
-proof fn Board.numbers_place(self, place: PlaceId) {
-  require place < @columns * @rows
-  claim @has(@cell(place)) and @place(@cell(place)) == place
 }
 
 proof fn Board.numbers_cell(self, cell: Cell) {
