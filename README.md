@@ -214,7 +214,7 @@ To watch a run, you can call `run(1)` or `is_settled()` after every move. That t
 - **Chance.** The scattering, the shuffles, the order of turns and the choice of a move are each tested to be fair, by counting outcomes in small cases. So is the independence of the draws that share a seed. Other tests check that a seed repeats its results, and that another seed changes a run or a baseline.
 - **Best and nearest.** It's proved that a step makes some permitted move or trade if there is one. That it's the mover's best or nearest is tested against a slow, plain model, on generated maps. Ties are tested to be fair.
 - **Old seeds.** With no reach or choice given and no change of capacity, some runs are compared with ones that were recorded before any of those existed.
-- **Watching.** Generated runs, made with any mix of long runs, steps, questions and changes of capacity, are repeated a move at a time from their listed changes, and have to give the same moves.
+- **Watching.** Generated runs, made with any mix of long runs, steps, questions and changes of capacity, are repeated a move at a time from their listed changes, and have to give the same moves. That's what shows that the note of who was stuck doesn't change which option is taken.
 - **Rounds.** Each discontented agent gets one turn in a round, and one that's unsettled waits for the next unless it has a turn left.
 - **Measures and baselines.** Generated populations are measured by a slow, plain model, and so are their shuffles, under both kinds of `seats`. A baseline is tested to follow a change of capacity. A `Comparison`'s statistics have tests of their own.
 - **Speed.** Scripts check that watching a run, and measuring a map with crowded places, take about as long as the plain cases do. One checks that those 18,000 changes of capacity take under a second, and that many changes take about as long on a million places as on 400. Another checks that nearby turns take about as long on a million places as on 400, and that 81,000 agents settle within ten seconds, by nearest or with a reach of 3. Two more time `held_back()`, on that board of 81,000 and on others where a few places draw everyone. `chain_from` is timed on a board of 324,000, and on chains of many lengths as a run goes on. `distance` is timed on boards of many shapes, with and without diagonals and wrapping.

@@ -80,6 +80,7 @@ spec fn Simulation.is_same_run(self, other: Simulation<Agent>) -> Bool {
     and identical(@rng, other.rng)
     and @waiting == other.waiting
     and @unsettled_by == other.unsettled_by
+    and @prompted == other.prompted
 }
 
 pub fn Simulation.new(

@@ -58,6 +58,8 @@ internal spec fn Town.is_same_town(self, other: Town<Agent>) -> Bool {
     and identical(@scores, other.scores)
     and identical(@discontented, other.discontented)
     and identical(@vacancies, other.vacancies)
+    and @time == other.time
+    and @disturbed_at == other.disturbed_at
 }
 
 internal fn Town.new(
