@@ -1,5 +1,5 @@
 import ./places { Places }
-import ./samples { row }
+import ./samples/rows { row }
 
 test "a comparison's statistics" {
   comparison = Comparison { observed: 7.0, shuffled: [2.0, 4.0, 4.0, 4.0, 5.0, 5.0, 7.0, 9.0] }

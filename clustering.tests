@@ -1,5 +1,5 @@
 import ./places { Places }
-import ./samples { row }
+import ./samples/rows { row }
 
 test "a street is measured by its pairs and clusters" {
   measured = Sorting.of(row("xxxo.oo.x"), color => color)

@@ -1,5 +1,5 @@
 import ./places { Places }
-import ./samples { row, wanting }
+import ./samples/rows { row, wanting }
 
 test "a move has to raise the score, and a tie isn't enough" {
   expect wanting(1.0).permits(row("xo.x"), Change { agent: 0, to: 2 })

@@ -1,6 +1,7 @@
 import ./places { Places }
 import ./rules { Surroundings }
-import ./samples { row, wanting }
+import ./samples/boards { two_groups, wanting_alike }
+import ./samples/rows { row, wanting }
 
 test "a move is recorded with its scores, and those it unsettled" {
   var simulation = Simulation(row("x.oo.xx"), wanting(0.5), 1)
@@ -60,9 +61,8 @@ test "each move in a chase is prompted by the one before" {
   expect simulation.chain_from(2) == Chain { moves: [2, 3], depth: 1 }
 }
 
-fn town_of(seed: Int) -> Simulation<Char> {
-  agents = List.filled_by(50, index => if index % 2 == 0 { Char('x') } else { Char('o') })
-  Simulation(Population.scattered(Places.grid(8, 8), agents, 7), wanting(0.5), seed)
+fn town_of(seed: Int) -> Simulation<Int> {
+  Simulation(two_groups(Places.grid(8, 8), 50, 7), wanting_alike(0.5), seed)
 }
 
 test "only the seed decides a run, however it's split up or watched" (seed: Int) {
@@ -89,5 +89,5 @@ test "a settled population is still settled when it's rebuilt from its homes" (s
   expect simulation.run(10_000) == :settled
   end = simulation.population()
   rebuilt = Population(Places.grid(8, 8), end.agents.value, end.homes)
-  expect Simulation(rebuilt, wanting(0.5), 0).is_settled()
+  expect Simulation(rebuilt, wanting_alike(0.5), 0).is_settled()
 }

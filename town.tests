@@ -1,4 +1,4 @@
-import ./samples { row, wanting }
+import ./samples/rows { row, wanting }
 
 test "an agent's options are its permitted moves and trades" {
   town = Town(row("xoxo.x"), wanting(1.0))

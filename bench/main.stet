@@ -2,15 +2,8 @@
 // and the percentage of like neighbors that an agent wants. A way of choosing may follow, and then
 // a reach.
 
-import neighbors {
-  Baseline, Choice, Clustering, Places, Population, Reach, Rules, Score, Simulation, Surroundings,
-}
-
-fn like_share(group: Int, around: Surroundings<Int>) -> Score {
-  around.share(other => other == group) else 0.0
-}
-
-fn same_for_all(_group: Int, reach: Reach) -> Reach { reach }
+import neighbors { Baseline, Choice, Clustering, Places, Reach, Simulation }
+import /samples/boards { two_groups, wanting_alike }
 
 fn usage() -> u8 {
   Log.line("give a side, a percentage filled and a percentage wanted, as in: 300 90 30")
@@ -32,19 +25,13 @@ fn main() -> u8 {
   }
 
   began = Clock.monotonic()
-  agents = List.filled_by(side * side * filled / 100, index => index % 2)
-  start = Population.scattered(Places.grid(side, side, wraps: true), agents, 1)
-  rules = Rules<Int> {
-    score: like_share,
-    content_at: F64(wanted) / 100.0,
-    reach: same_for_all(_, reach),
-  }
-
-  var simulation = Simulation(start, rules, 1, choice)
+  agent_count = side * side * filled / 100
+  start = two_groups(Places.grid(side, side, wraps: true), agent_count, 1)
+  var simulation = Simulation(start, wanting_alike(F64(wanted) / 100.0, reach), 1, choice)
   built = Clock.monotonic()
-  Console.print("{agents.size} agents placed in {(built - began).ms()} ms")
+  Console.print("{agent_count} agents placed in {(built - began).ms()} ms")
 
-  outcome = simulation.run(10 * agents.size)
+  outcome = simulation.run(10 * agent_count)
   chains = simulation.chains()
   ran = Clock.monotonic()
   Console.print("{outcome} after {simulation.moves.size} moves in {(ran - built).ms()} ms")

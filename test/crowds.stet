@@ -2,6 +2,7 @@
 // has as many agents and no more links. Its count of pairs has to be right too.
 
 import neighbors { Baseline, Clustering, Places, Population, Rules, Score, Sorting, Surroundings }
+import /samples/boards { two_groups }
 
 const side = 100
 const agent_count = side * side
@@ -45,7 +46,7 @@ fn like_count(group: Int, around: Surroundings<Int>) -> Score {
 
 // Scoring everyone is a slow way to count each like pair from both sides.
 fn has_right_count(take places: Places) -> Bool {
-  population = Population.scattered(places, List.filled_by(agent_count / 4, index => index % 2), 1)
+  population = two_groups(places, agent_count / 4, 1)
   rules = Rules<Int> { score: like_count, content_at: 0.0 }
   var seen = 0.0
   for agent in 0..population.homes.size { seen += rules.score_of(population, agent) }

@@ -1,18 +1,12 @@
 // Runs a quarter of a million places through the built package.
 
-import neighbors {
-  Baseline, Clustering, Places, Population, Rules, Score, Simulation, Surroundings,
-}
-
-fn like_share(group: Int, around: Surroundings<Int>) -> Score {
-  around.share(other => other == group) else 0.0
-}
+import neighbors { Baseline, Clustering, Places, Simulation }
+import /samples/boards { two_groups, wanting_alike }
 
 fn main() {
-  agents = List.filled_by(225_000, index => index % 2)
-  start = Population.scattered(Places.grid(500, 500, wraps: true), agents, 1)
-  var simulation = Simulation(start, Rules<Int> { score: like_share, content_at: 0.3 }, 1)
-  if simulation.run(agents.size) != :settled { panic("it didn't settle") }
+  start = two_groups(Places.grid(500, 500, wraps: true), 225_000, 1)
+  var simulation = Simulation(start, wanting_alike(0.3), 1)
+  if simulation.run(start.agents.size) != :settled { panic("it didn't settle") }
   if simulation.chains().sum(chain => chain.moves.size) != simulation.moves.size {
     panic("the chains don't cover the moves")
   }

@@ -4,22 +4,15 @@
 import neighbors {
   Choice, Places, Population, Reach, Rules, Score, Simulation, Sorting, Surroundings,
 }
-
-fn same_for_all(_agent: Int, reach: Reach) -> Reach { reach }
-
-fn like_share(group: Int, around: Surroundings<Int>) -> Score {
-  around.share(other => other == group) else 0.0
-}
+import /samples/boards { same_for_all, two_groups, wanting_alike }
 
 fn settle_large_board(choice: Choice, reach: Reach) {
   side = 300
-  agents = List.filled_by(81_000, index => index % 2)
-  start = Population.scattered(Places.grid(side, side), agents, 1)
-  rules = Rules<Int> { score: like_share, content_at: 0.5, reach: same_for_all(_, reach) }
+  start = two_groups(Places.grid(side, side), 81_000, 1)
 
   began = Clock.monotonic()
-  var simulation = Simulation(start, rules, 1, choice)
-  if simulation.run(10 * agents.size) != :settled { panic("{choice} didn't settle") }
+  var simulation = Simulation(start, wanting_alike(0.5, reach), 1, choice)
+  if simulation.run(810_000) != :settled { panic("{choice} didn't settle") }
   taken = Clock.monotonic() - began
   if taken > 10s { panic("{choice} took {taken}") }
 

@@ -1,20 +1,13 @@
 // Asking about a large run shouldn't take much longer than making it.
 
-import neighbors { Places, Population, Reach, Rules, Score, Simulation, Surroundings }
+import neighbors { Places, Reach, Score, Simulation }
 import random
-
-fn like_share(group: Int, around: Surroundings<Int>) -> Score {
-  around.share(other => other == group) else 0.0
-}
-
-fn same_for_all(_group: Int, reach: Reach) -> Reach { reach }
+import /samples/boards { two_groups, wanting_alike }
 
 // The board is 90% full.
 fn settled(side: Size, content_at: Score, reach: Reach, move_count: Size) -> Simulation<Int> {
-  agents = List.filled_by(side * side * 9 / 10, index => index % 2)
-  start = Population.scattered(Places.grid(side, side, wraps: true), agents, 1)
-  rules = Rules<Int> { score: like_share, content_at, reach: same_for_all(_, reach) }
-  var simulation = Simulation(start, rules, 1)
+  start = two_groups(Places.grid(side, side, wraps: true), side * side * 9 / 10, 1)
+  var simulation = Simulation(start, wanting_alike(content_at, reach), 1)
   if simulation.run(move_count) != :settled or simulation.moves.size != move_count {
     panic("it didn't settle after {move_count} moves")
   }

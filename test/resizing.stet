@@ -1,18 +1,14 @@
 // The size of the board shouldn't matter to a change of capacity.
 
-import neighbors { Places, Population, Rules, Score, Simulation, Surroundings }
-
-fn like_share(group: Int, around: Surroundings<Int>) -> Score {
-  around.share(other => other == group) else 0.0
-}
+import neighbors { Places, Simulation }
+import /samples/boards { two_groups, wanting_alike }
 
 // Closes each empty place of a board that's 90% full, and then opens each again, some number of
 // times.
 fn time_changes(side: Size, repeats: Size) -> Duration {
-  agents = List.filled_by(side * side * 9 / 10, index => index % 2)
-  start = Population.scattered(Places.grid(side, side), agents, 1)
+  start = two_groups(Places.grid(side, side), side * side * 9 / 10, 1)
   empty = List.filled_by(side * side, place => place).filter(place => start.has_vacancy(place))
-  var simulation = Simulation(start, Rules<Int> { score: like_share, content_at: 0.5 }, 1)
+  var simulation = Simulation(start, wanting_alike(0.5), 1)
 
   began = Clock.monotonic()
   for _ in 0..repeats {

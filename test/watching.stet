@@ -17,7 +17,7 @@ fn score(agent: Agent, around: Surroundings<Agent>) -> Score {
   }
 }
 
-fn two_groups(count: Size) -> List<Agent> {
+fn sorters(count: Size) -> List<Agent> {
   List.filled_by(count, index => Agent.likes_group(index % 2))
 }
 
@@ -26,9 +26,9 @@ type Town = with_vacancies | full | first_agents_stuck | first_vacancies_useless
 
 fn Town.agents(self) -> List<Agent> {
   match self {
-    :with_vacancies => two_groups(cells * 9 / 10)
-    :full => two_groups(cells)
-    :first_agents_stuck => List.filled(100, Agent.grumbler) + two_groups(cells * 9 / 10)
+    :with_vacancies => sorters(cells * 9 / 10)
+    :full => sorters(cells)
+    :first_agents_stuck => List.filled(100, Agent.grumbler) + sorters(cells * 9 / 10)
     :first_vacancies_useless => List.filled(cells / 4, Agent.southerner)
   }
 }

@@ -1,18 +1,14 @@
 // With no reach or choice given, a seed has to keep giving the run that it always has. The numbers
 // here were recorded before either existed.
 
-import neighbors { Places, Population, Rules, Score, Simulation, Surroundings }
-
-fn like_share(group: Int, around: Surroundings<Int>) -> Score {
-  around.share(other => other == group) else 0.0
-}
+import neighbors { Places, Rules, Score, Simulation }
+import /samples/boards { like_share, two_groups }
 
 // Boils the runs of several seeds down to one number.
 fn fingerprint(places: Places, agent_count: Size, content_at: Score) -> Int {
-  agents = List.filled_by(agent_count, index => index % 2)
   var mixed = 0
   for seed in 0..8 {
-    start = Population.scattered(places, agents, seed)
+    start = two_groups(places, agent_count, seed)
     var simulation = Simulation(start, Rules<Int> { score: like_share, content_at }, seed)
     _ = simulation.run(400)
     for move in simulation.moves {

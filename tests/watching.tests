@@ -1,6 +1,7 @@
 // However a run is brought to rest, the same things have to happen after a change of capacity.
 
 import neighbors { Choice, Places, Population, Rules, Score, Simulation, Surroundings }
+import /samples/boards { two_groups, wanting_alike }
 
 type Way = at_once | at_once_twice | by_short_runs | by_steps | asking_each_time
 
@@ -62,14 +63,10 @@ test "a run that makes no move doesn't change who gets a new seat, and either ag
   expect 440 < won_by_first < 560
 }
 
-fn like_share(group: Int, around: Surroundings<Int>) -> Score {
-  around.share(other => other == group) else 0.0
-}
-
 // Settles a board, gives every tenth place a second seat, and settles it again.
 fn lesson(seed: Int, way: Way) -> Simulation<Int> {
-  start = Population.scattered(Places.grid(20, 20), List.filled_by(360, index => index % 2), seed)
-  var simulation = Simulation(start, Rules<Int> { score: like_share, content_at: 0.75 }, seed)
+  start = two_groups(Places.grid(20, 20), 360, seed)
+  var simulation = Simulation(start, wanting_alike(0.75), seed)
   way.settle(edit simulation)
   for place in 0..400 by 10 { simulation.set_capacity(place, 2) }
   way.settle(edit simulation)

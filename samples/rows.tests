@@ -1,12 +1,7 @@
-// Small populations for the tests.
+// Small populations that are drawn as text, with a letter for each agent's group.
 
-import ./places { Places }
-import ./population { Population }
-import ./rules { Rules, Score, Surroundings }
-
-pub fn like_share(color: Char, around: Surroundings<Char>) -> Score {
-  around.share(other => other == color) else 0.0
-}
+import neighbors { Places, Population, Rules, Score }
+import ./boards { like_share }
 
 // A row of houses, with a dot for each empty one.
 pub fn row(picture: Str) -> Population<Char> {
