@@ -1,6 +1,6 @@
 import ./places { Places }
-import ./rules { Surroundings }
 import ./samples/boards { two_groups, wanting_alike }
+import ./samples/chases { chasing }
 import ./samples/rows { row, wanting }
 
 test "a move is recorded with its scores, and those it unsettled" {
@@ -43,18 +43,17 @@ test "nobody at all is settled" {
   expect simulation.run(10) == :settled
 }
 
-// An x wants company, and an o wants none.
-fn chase(agent: Char, around: Surroundings<Char>) -> Score {
-  F64(if agent == 'x' { around.neighbors.size } else { 1 - around.neighbors.size })
+fn chase_in_a_line() -> Simulation<Int> {
+  Simulation(Population<Int>(Places.grid(6, 1), [0, 1], [0, 1]), chasing(), 1)
 }
 
 test "an endless chase is never called settled" {
-  var simulation = Simulation(row("xo...."), Rules<Char> { score: chase, content_at: 1.0 }, 1)
+  var simulation = chase_in_a_line()
   expect simulation.run(500) == :out_of_moves and simulation.moves.size == 500
 }
 
 test "each move in a chase is prompted by the one before" {
-  var simulation = Simulation(row("xo...."), Rules<Char> { score: chase, content_at: 1.0 }, 1)
+  var simulation = chase_in_a_line()
   _ = simulation.run(4)
   expect simulation.moves.map(move => move.prompted_by()) == [none, 0, 1, 2]
   expect simulation.chains() == [Chain { moves: [0, 1, 2, 3], depth: 3 }]

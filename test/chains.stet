@@ -1,22 +1,18 @@
 // A chain should take time in keeping with its own size, however many other moves there are, and
 // even if it's asked for between one move and the next.
 
-import neighbors { Places, Population, Reach, Rules, Score, Simulation, Surroundings }
+import neighbors { Places, Population, Simulation }
 import random
+import /samples/chases { chasing }
 
-// An even agent wants company, and an odd one wants none.
-fn chase(agent: Int, around: Surroundings<Int>) -> Score {
-  F64(if agent % 2 == 0 { around.housemates().size } else { 1 - around.housemates().size })
-}
-
-fn next_door(_agent: Int) -> Reach { :links(1) }
-
-// Each pair chases around two rooms of its own, so its moves make one chain.
+// Each pair chases between two rooms of its own, so its moves make one chain. A closed place
+// between the rooms keeps them out of each other's sight.
 fn chases(pair_count: Size) -> Simulation<Int> {
+  capacities = List.filled_by(3 * pair_count, place => if place % 3 == 1 { 0 } else { 2 })
   agents = List.filled_by(2 * pair_count, agent => agent)
-  links = List.filled_by(pair_count, pair => (2 * pair, 2 * pair + 1))
-  start = Population(Places(List.filled(agents.size, 2), links), agents, agents)
-  Simulation(start, Rules<Int> { score: chase, content_at: 1.0, reach: next_door }, 1)
+  homes = agents.map(agent => agent / 2 * 3 + agent % 2 * 2)
+  links = agents.map(agent => (homes[agent], agent / 2 * 3 + 1))
+  Simulation(Population(Places(capacities, links), agents, homes), chasing(:links(2)), 1)
 }
 
 // Asks about earlier moves, drawn at random, as the run goes on.

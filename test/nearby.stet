@@ -1,10 +1,9 @@
 // With a short reach, or a satisfying place nearby under nearest, the size of the board shouldn't
 // matter to a turn.
 
-import neighbors {
-  Choice, Places, Population, Reach, Rules, Score, Simulation, Sorting, Surroundings,
-}
-import /samples/boards { same_for_all, two_groups, wanting_alike }
+import neighbors { Choice, Places, Population, Reach, Simulation, Sorting }
+import /samples/boards { two_groups, wanting_alike }
+import /samples/chases { chasing }
 
 fn settle_large_board(choice: Choice, reach: Reach) {
   side = 300
@@ -28,15 +27,10 @@ fn settle_large_board(choice: Choice, reach: Reach) {
   }
 }
 
-// Agent 0 wants company, and agent 1 wants none. Neither ever has to go far.
-fn chase(agent: Int, around: Surroundings<Int>) -> Score {
-  F64(if agent == 0 { around.neighbors.size } else { 1 - around.neighbors.size })
-}
-
-// Each short run also asks whether it's settled. Returns none if the time runs out.
+// Neither agent ever has to go far, and each short run also asks whether it's settled. Returns none
+// if the time runs out.
 fn time_chase(start: Population<Int>, choice: Choice, reach: Reach, limit: Duration) -> Duration? {
-  rules = Rules<Int> { score: chase, content_at: 1.0, reach: same_for_all(_, reach) }
-  var simulation = Simulation(start, rules, 1, choice)
+  var simulation = Simulation(start, chasing(reach), 1, choice)
   began = Clock.monotonic()
   for _ in 0..5000 {
     if simulation.run(1) == :settled { panic("the chase ended") }

@@ -1,6 +1,7 @@
 // However a run is split up or watched, it shouldn't take much longer than one long run does.
 
 import neighbors { Places, Population, Rules, Score, Simulation, Surroundings }
+import /samples/ways { Way }
 
 const side = 150
 const cells = side * side
@@ -30,18 +31,6 @@ fn Town.agents(self) -> List<Agent> {
     :full => sorters(cells)
     :first_agents_stuck => List.filled(100, Agent.grumbler) + sorters(cells * 9 / 10)
     :first_vacancies_useless => List.filled(cells / 4, Agent.southerner)
-  }
-}
-
-type Way = at_once | by_steps | by_short_runs | asking_each_time
-
-// Returns whether there's more to do.
-fn Way.advance(self, edit simulation: Simulation<Agent>) -> Bool {
-  match self {
-    :at_once => simulation.run(10 * cells) == :out_of_moves
-    :by_steps => simulation.step() is not none
-    :by_short_runs => simulation.run(1) == :out_of_moves
-    :asking_each_time => not simulation.is_settled() and simulation.step() is not none
   }
 }
 

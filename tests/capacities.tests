@@ -1,35 +1,14 @@
 // Changing a place's capacity during a run, in cases that can be worked out by hand.
 
 import neighbors {
-  Baseline, CapacityChange, CapacityError, Chain, Change, Choice, PlaceId, Places, Population,
-  Reach, Rules, Score, Simulation, Surroundings,
+  Baseline, CapacityChange, CapacityError, Chain, Change, Choice, Places, Population, Reach, Rules,
+  Simulation,
 }
-
-// An agent whose score depends only on its place.
-data Agent { scores: List<F64>, reach: Reach = :unlimited }
-
-fn score(agent: Agent, around: Surroundings<Agent>) -> Score { agent.scores[around.place] }
-fn reach(agent: Agent) -> Reach { agent.reach }
-fn rules(content_at: Score) -> Rules<Agent> { Rules<Agent> { score, content_at, reach } }
-
-fn row(capacities: [Int]) -> Places {
-  Places(capacities, List.filled_by(capacities.size - 1, place => (place, place + 1)))
-}
-
-fn alone(
-  take places: Places,
-  take scores: List<F64>,
-  reach: Reach = :unlimited,
-) -> Population<Agent> {
-  Population(places, [Agent { scores, reach }], [0])
-}
-
-fn stops<Mover: Owned>(simulation: Simulation<Mover>) -> List<PlaceId> {
-  simulation.moves.map(move => move.mover.to)
-}
+import /samples/by_place { Agent, alone, line, rules, stops }
+import /samples/chases { chasing }
 
 test "a settled run carries on once an empty lot is built on" (seed: Int, choice: Choice) {
-  var simulation = Simulation(alone(row([1, 0, 1]), [0.0, 5.0, 0.0]), rules(5.0), seed, choice)
+  var simulation = Simulation(alone(line([1, 0, 1]), [0.0, 5.0, 0.0]), rules(5.0), seed, choice)
   expect simulation.run(10) == :settled and simulation.moves.is_empty()
 
   simulation.set_capacity(1, 1)
@@ -41,7 +20,7 @@ test "a settled run carries on once an empty lot is built on" (seed: Int, choice
 }
 
 test "nobody moves to a closed place, though it's as far as ever" (seed: Int, choice: Choice) {
-  var simulation = Simulation(alone(row([1, 1, 1]), [0.0, 5.0, 9.0]), rules(5.0), seed, choice)
+  var simulation = Simulation(alone(line([1, 1, 1]), [0.0, 5.0, 9.0]), rules(5.0), seed, choice)
   simulation.set_capacity(2, 0)
   expect not rules(5.0).permits(simulation.population(), Change { agent: 0, to: 2 })
   expect simulation.run(10) == :settled and stops(simulation) == [1]
@@ -52,7 +31,7 @@ test "an agent is held back just while a place beyond its reach is open" (
   seed: Int,
   choice: Choice,
 ) {
-  start = alone(row([1, 1, 1, 0]), [0.0, 0.0, 0.0, 9.0], :links(2))
+  start = alone(line([1, 1, 1, 0]), [0.0, 0.0, 0.0, 9.0], :links(2))
   var simulation = Simulation(start, rules(9.0), seed, choice)
   expect simulation.run(10) == :settled and simulation.held_back().is_empty()
 
@@ -67,19 +46,14 @@ test "an agent is held back just while a place beyond its reach is open" (
   ]
 }
 
-// Agent 0 wants company, and agent 1 wants none but won't go far.
-fn chase(agent: Int, around: Surroundings<Int>) -> Score {
-  F64(if agent == 0 { around.neighbors.size } else { 1 - around.neighbors.size })
-}
-
+// The agent who wants no company won't go far.
 fn chase_reach(agent: Int) -> Reach {
   if agent == 0 { :unlimited } else { :links(1) }
 }
 
 test "a chain carries across a change of capacity" (seed: Int, choice: Choice) {
-  start = Population<Int>(row([1, 0, 1, 1, 0]), [0, 1], [0, 3])
-  chasing = Rules<Int> { score: chase, content_at: 1.0, reach: chase_reach }
-  var simulation = Simulation(start, chasing, seed, choice)
+  start = Population<Int>(line([1, 0, 1, 1, 0]), [0, 1], [0, 3])
+  var simulation = Simulation(start, Rules { ..chasing(), reach: chase_reach }, seed, choice)
   expect simulation.run(10) == :settled and stops(simulation) == [2]
   expect simulation.moves[0].unsettled == [1]
 
@@ -122,7 +96,7 @@ test "a place can shrink to fit those who live there, and no further" {
 }
 
 test "refusals, and a capacity that's the same, leave a run as it was" (seed: Int, choice: Choice) {
-  var plain = Simulation(alone(row([1, 1, 1]), [0.0, 5.0, 5.0]), rules(5.0), seed, choice)
+  var plain = Simulation(alone(line([1, 1, 1]), [0.0, 5.0, 5.0]), rules(5.0), seed, choice)
   var tried = copy plain
   negative = each(-1, Int.min_value())
   expect tried.set_capacity(1, negative) fails :negative_capacity(1, negative)
@@ -139,7 +113,7 @@ test "refusals, and a capacity that's the same, leave a run as it was" (seed: In
 }
 
 test "the seats may add up to the limit, and a place's old ones don't count toward it" {
-  var simulation = Simulation(alone(row([1, 1, 1]), [0.0, 0.0, 0.0]), rules(0.0), 1)
+  var simulation = Simulation(alone(line([1, 1, 1]), [0.0, 0.0, 0.0]), rules(0.0), 1)
   simulation.set_capacity(1, (1 << 56) - 3)
   simulation.set_capacity(1, (1 << 56) - 2)
   expect simulation.population().places.seat_count == 1 << 56
@@ -172,7 +146,7 @@ test "a baseline goes by the new capacities" {
 }
 
 test "a change of capacity reaches neither the start, nor an earlier copy, nor another run" {
-  start = alone(row([1, 0, 1]), [0.0, 5.0, 0.0])
+  start = alone(line([1, 0, 1]), [0.0, 5.0, 0.0])
   var simulation = Simulation(start, rules(5.0), 1), other = Simulation(start, rules(5.0), 1)
   simulation.set_capacity(1, 1)
   earlier = copy simulation.population()

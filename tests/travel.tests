@@ -1,20 +1,7 @@
 // How far agents go and how they choose, in cases that can be worked out by hand.
 
-import neighbors {
-  Baseline, Change, Choice, PlaceId, Places, Population, Reach, Rules, Score, Simulation,
-  Surroundings,
-}
-
-// An agent whose score depends only on its place.
-data Agent { scores: List<F64>, reach: Reach = :unlimited }
-
-fn score(agent: Agent, around: Surroundings<Agent>) -> Score { agent.scores[around.place] }
-fn reach(agent: Agent) -> Reach { agent.reach }
-fn rules(content_at: Score) -> Rules<Agent> { Rules<Agent> { score, content_at, reach } }
-
-fn row(take agents: List<Agent>, homes: [Int]) -> Population<Agent> {
-  Population(Places.grid(agents[0].scores.size, 1), agents, homes)
-}
+import neighbors { Baseline, Change, Choice, PlaceId, Places, Population, Reach, Score, Simulation }
+import /samples/by_place { Agent, alone, lined_up, rules, stops }
 
 fn settled(
   start: Population<Agent>,
@@ -27,27 +14,23 @@ fn settled(
   simulation
 }
 
-fn stops(simulation: Simulation<Agent>) -> List<PlaceId> {
-  simulation.moves.map(move => move.mover.to)
-}
-
-fn row_of_seven(reach: Reach) -> Population<Agent> {
-  row([Agent { scores: [0.0, 1.0, 5.0, 2.0, 9.0, 9.0, 3.0], reach }], [0])
+fn line_of_seven(reach: Reach) -> Population<Agent> {
+  lined_up([Agent { scores: [0.0, 1.0, 5.0, 2.0, 9.0, 9.0, 3.0], reach }], [0])
 }
 
 test "best takes the nearer of two top scores, and nearest the first that's enough" (seed: Int) {
-  expect stops(settled(row_of_seven(:unlimited), 5.0, seed, :best)) == [4]
-  expect stops(settled(row_of_seven(:unlimited), 5.0, seed, :nearest)) == [2]
+  expect stops(settled(line_of_seven(:unlimited), 5.0, seed, :best)) == [4]
+  expect stops(settled(line_of_seven(:unlimited), 5.0, seed, :nearest)) == [2]
 }
 
 test "if nowhere is enough, nearest takes the nearest gain" (seed: Int) {
-  simulation = settled(row_of_seven(:unlimited), 10.0, seed, :nearest)
+  simulation = settled(line_of_seven(:unlimited), 10.0, seed, :nearest)
   expect stops(simulation) == [1, 2, 4] and simulation.discontented() == [0]
   expect simulation.held_back().is_empty()
 }
 
 test "best takes the best in reach" (seed: Int) {
-  simulation = settled(row_of_seven(:links(2)), 9.0, seed, :best)
+  simulation = settled(line_of_seven(:links(2)), 9.0, seed, :best)
   expect stops(simulation) == [2, 4] and simulation.discontented().is_empty()
 }
 
@@ -55,13 +38,13 @@ test "a reach is counted afresh after each move, and a short one stops at a dip"
   seed: Int,
   choice: Choice,
 ) {
-  simulation = settled(row_of_seven(:links(1)), 9.0, seed, choice)
+  simulation = settled(line_of_seven(:links(1)), 9.0, seed, choice)
   expect stops(simulation) == [1, 2] and simulation.discontented() == [0]
   expect simulation.held_back() == [0]
 }
 
 test "an agent with a reach of 0 stays put" (seed: Int, choice: Choice) {
-  simulation = settled(row_of_seven(:links(0)), 9.0, seed, choice)
+  simulation = settled(line_of_seven(:links(0)), 9.0, seed, choice)
   expect stops(simulation).is_empty() and simulation.discontented() == [0]
   expect simulation.held_back() == [0]
 }
@@ -74,7 +57,7 @@ fn would_be_traders(last_reach: Reach) -> Population<Agent> {
     Agent { scores: [1.0, 0.0, 0.0], reach: last_reach },
   ]
 
-  row(agents, [0, 1, 2])
+  lined_up(agents, [0, 1, 2])
 }
 
 test "a trade has to be within the reach of both, whichever is named first" {
@@ -91,7 +74,7 @@ test "a partner's short reach stops a trade, and holds both back" (seed: Int, ch
 
 // There's no route to the best place.
 fn with_island(reach: Reach) -> Population<Agent> {
-  Population(Places([1, 1, 1], [(0, 1)]), [Agent { scores: [0.0, 5.0, 9.0], reach }], [0])
+  alone(Places([1, 1, 1], [(0, 1)]), [0.0, 5.0, 9.0], reach)
 }
 
 test "only an unlimited reach gets to a place with no route" {
@@ -110,7 +93,7 @@ test "a place with no route is the farthest, but may be the best or the only one
 }
 
 fn between_two_peaks() -> Population<Agent> {
-  row([Agent { scores: [9.0, 6.0, 0.0, 7.0, 9.0] }], [2])
+  lined_up([Agent { scores: [9.0, 6.0, 0.0, 7.0, 9.0] }], [2])
 }
 
 test "among equally near places, nearest takes the highest score" (seed: Int) {
@@ -138,14 +121,14 @@ test "an agent that was stuck passes a full place to take one that opens in reac
     Agent { scores: [0.0, 0.0, 0.0, 1.0], reach: :links(1) },
   ]
 
-  start = row(agents, [0, 1, 2])
+  start = lined_up(agents, [0, 1, 2])
   expect Simulation(start, rules(1.0), seed, choice).held_back().is_empty()
   expect settled(start, 1.0, seed, choice).moves.map(move => move.change())
     == [Change { agent: 2, to: 3 }, Change { agent: 0, to: 2 }]
 }
 
 test "a baseline ignores reach, even a reach of 0" {
-  simulation = settled(row_of_seven(:links(0)), 9.0, 1, :random)
+  simulation = settled(line_of_seven(:links(0)), 9.0, 1, :random)
   homes = Baseline {}.compare(simulation.population(), shuffled => F64(shuffled.homes[0])).shuffled
   expect Set.of(homes.map(home => home.bits())).size == 7
 }

@@ -1,35 +1,14 @@
 // However a run is brought to rest, the same things have to happen after a change of capacity.
 
-import neighbors { Choice, Places, Population, Rules, Score, Simulation, Surroundings }
+import neighbors { Choice, Places, Population, Simulation }
 import /samples/boards { two_groups, wanting_alike }
-
-type Way = at_once | at_once_twice | by_short_runs | by_steps | asking_each_time
-
-fn Way.settle(self, edit simulation: Simulation<Int>) {
-  match self {
-    :at_once => _ = simulation.run(100_000)
-    :at_once_twice => {
-      _ = simulation.run(100_000)
-      _ = simulation.run(100_000)
-    }
-    :by_short_runs => {
-      while simulation.run(1) == :out_of_moves {}
-    }
-    :by_steps => {
-      while simulation.step() is not none {}
-    }
-    :asking_each_time => {
-      while not simulation.is_settled() { _ = simulation.step() }
-    }
-  }
-}
-
-fn height(_agent: Int, around: Surroundings<Int>) -> Score { F64(around.place) }
+import /samples/by_place { Agent, rules }
+import /samples/ways { Way }
 
 // Two agents start in place 0, and are content only in place 2.
-fn two_climbers(capacities: [Int], seed: Int, choice: Choice) -> Simulation<Int> {
-  start = Population<Int>(Places(capacities, []), [0, 1], [0, 0])
-  Simulation(start, Rules<Int> { score: height, content_at: 2.0 }, seed, choice)
+fn two_climbers(capacities: [Int], seed: Int, choice: Choice) -> Simulation<Agent> {
+  agents = List.filled(2, Agent { scores: [0.0, 1.0, 2.0] })
+  Simulation(Population(Places(capacities, []), agents, [0, 0]), rules(2.0), seed, choice)
 }
 
 test "a new seat goes to the agent who had a turn left after the last move" (seed: Int) {
