@@ -3,6 +3,7 @@
 
 import neighbors { Places, Population, Simulation }
 import random
+import /samples/boards { settled_board }
 import /samples/chases { chasing }
 
 // Each pair chases between two rooms of its own, so its moves make one chain. A closed place
@@ -16,7 +17,7 @@ fn chases(pair_count: Size) -> Simulation<Int> {
 }
 
 // Asks about earlier moves, drawn at random, as the run goes on.
-fn check(pair_count: Size) {
+fn check_chases(pair_count: Size) {
   var simulation = chases(pair_count), rng = random.new(pair_count)
   var moves_by_pair = List.filled(pair_count, List<Int>()), total = 0, taken = 0s
   for made in 0..200_000 {
@@ -39,6 +40,17 @@ fn check(pair_count: Size) {
   }
 }
 
+// Asks about every move, once the run is over.
+fn check_settled_board() {
+  simulation = settled_board(600, 0.5, :unlimited, 110_007)
+  began = Clock.monotonic()
+  var total = 0
+  for id in 0..simulation.moves.size { total += simulation.chain_from(id).moves.size }
+  taken = Clock.monotonic() - began
+  if total != 242_903 or taken > 2s { panic("the chains held {total} moves, and took {taken}") }
+}
+
 fn main() {
-  for pair_count in [1, 30, 1000, 30_000, 200_000] { check(pair_count) }
+  check_settled_board()
+  for pair_count in [1, 30, 1000, 30_000, 200_000] { check_chases(pair_count) }
 }

@@ -3,6 +3,7 @@
 
 import neighbors { Places, Population, Reach, Rules, Score, Simulation, Surroundings }
 import random
+import /samples/boards { settled_board }
 
 const side = 300
 const cells = side * side
@@ -16,7 +17,7 @@ fn score(agent: Agent, around: Surroundings<Agent>) -> Score {
 
 fn reach(agent: Agent) -> Reach { agent.reach }
 
-data Town {
+data Layout {
   favorite_count: Size,
   // Whether a seeker has to trade with a host, or its favorite place is vacant.
   has_hosts: Bool,
@@ -24,7 +25,7 @@ data Town {
   reaches: [Reach],
 }
 
-fn Town.population(self, seed: Int) -> Population<Agent> {
+fn Layout.population(self, seed: Int) -> Population<Agent> {
   var rng = random.new(seed), homes = List.filled_by(cells, place => place)
   rng.shuffle(edit homes)
   favorites = homes.split_off(cells - @favorite_count)
@@ -48,19 +49,19 @@ fn Agent.is_out_of_reach(self, home: Int) -> Bool {
   max((home % side - @favorite % side).abs(), (home / side - @favorite / side).abs()) > limit
 }
 
-fn check(town: Town, seed: Int) {
-  start = town.population(seed)
+fn check_layout(layout: Layout, seed: Int) {
+  start = layout.population(seed)
   simulation = Simulation(start, Rules<Agent> { score, content_at: 1.0, reach }, seed)
   began = Clock.monotonic()
   held_back = Set.of(simulation.held_back())
   taken = Clock.monotonic() - began
 
   // The slowest takes under a second. The margin allows for a busy machine.
-  if taken > 5s { panic("{town} took {taken}") }
+  if taken > 5s { panic("{layout} took {taken}") }
 
   for id, agent in start.agents {
     if not agent.is_host and held_back.has(id) != agent.is_out_of_reach(start.homes[id]) {
-      panic("{town} has the wrong answer for agent {id}")
+      panic("{layout} has the wrong answer for agent {id}")
     }
   }
 }
@@ -79,13 +80,25 @@ fn check_after_run() {
   if taken > (ran - began) / 4 { panic("it took {taken}, after a run of {ran - began}") }
 }
 
+// Everyone wants all its neighbors alike, and only goes next door.
+fn check_two_groups() {
+  simulation = settled_board(300, 1.0, :links(1), 45_475)
+  began = Clock.monotonic()
+  count = simulation.held_back().size
+  taken = Clock.monotonic() - began
+  if count != 62_861 or taken > 2s { panic("{count} were found to be held back, in {taken}") }
+}
+
 fn main() {
+  check_two_groups()
   check_after_run()
 
   mixes: [List<Reach>] = [[:links(1)], [:unlimited], [:links(0), :links(2), :unlimited]]
   for seed, reaches in mixes {
     for favorite_count in [1, 12] {
-      for has_hosts in [false, true] { check(Town { favorite_count, has_hosts, reaches }, seed) }
+      for has_hosts in [false, true] {
+        check_layout(Layout { favorite_count, has_hosts, reaches }, seed)
+      }
     }
   }
 }

@@ -23,9 +23,9 @@ fn sorters(count: Size) -> List<Agent> {
 }
 
 // In the last two, a search that always starts from the first agent or the first vacancy is slow.
-type Town = with_vacancies | full | first_agents_stuck | first_vacancies_useless
+type Mix = with_vacancies | full | first_agents_stuck | first_vacancies_useless
 
-fn Town.agents(self) -> List<Agent> {
+fn Mix.agents(self) -> List<Agent> {
   match self {
     :with_vacancies => sorters(cells * 9 / 10)
     :full => sorters(cells)
@@ -35,8 +35,8 @@ fn Town.agents(self) -> List<Agent> {
 }
 
 // Returns none if it's still going when the time is up.
-fn time_to_settle(town: Town, way: Way, limit: Duration) -> Duration? {
-  start = Population.scattered(Places.grid(side, side), town.agents(), 1)
+fn time_to_settle(mix: Mix, way: Way, limit: Duration) -> Duration? {
+  start = Population.scattered(Places.grid(side, side), mix.agents(), 1)
   var simulation = Simulation(start, Rules<Agent> { score, content_at: 0.5 }, 1)
   began = Clock.monotonic()
   while way.advance(edit simulation) {
@@ -48,14 +48,14 @@ fn time_to_settle(town: Town, way: Way, limit: Duration) -> Duration? {
 
 fn main() -> u8 {
   var is_slow = false
-  for town in Town.all {
-    plain = time_to_settle(town, :at_once, 1m) else panic("a town didn't settle")
+  for mix in Mix.all {
+    plain = time_to_settle(mix, :at_once, 1m) else panic("a mix didn't settle")
 
     // Looking ahead should double the time. The rest allows for a busy machine.
     limit = plain * 10 + 500ms
     for way in [Way.by_steps, :by_short_runs, :asking_each_time] {
-      if time_to_settle(town, way, limit) is none {
-        Log.line("{town} took over {limit} {way}, and {plain} at once")
+      if time_to_settle(mix, way, limit) is none {
+        Log.line("{mix} took over {limit} {way}, and {plain} at once")
         is_slow = true
       }
     }

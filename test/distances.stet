@@ -1,39 +1,11 @@
-// Asking about a large run shouldn't take much longer than making it.
+// On a board of any shape and kind, a distance should be quick to tell however long it is.
 
-import neighbors { Places, Reach, Score, Simulation }
+import neighbors { Places }
 import random
-import /samples/boards { two_groups, wanting_alike }
+import /samples/boards { settled_board }
 
-// The board is 90% full.
-fn settled(side: Size, content_at: Score, reach: Reach, move_count: Size) -> Simulation<Int> {
-  start = two_groups(Places.grid(side, side, wraps: true), side * side * 9 / 10, 1)
-  var simulation = Simulation(start, wanting_alike(content_at, reach), 1)
-  if simulation.run(move_count) != :settled or simulation.moves.size != move_count {
-    panic("it didn't settle after {move_count} moves")
-  }
-
-  simulation
-}
-
-fn check_held_back() {
-  simulation = settled(300, 1.0, :links(1), 45_475)
-  began = Clock.monotonic()
-  count = simulation.held_back().size
-  taken = Clock.monotonic() - began
-  if count != 62_861 or taken > 2s { panic("{count} were found to be held back, in {taken}") }
-}
-
-fn check_chains() {
-  simulation = settled(600, 0.5, :unlimited, 110_007)
-  began = Clock.monotonic()
-  var total = 0
-  for id in 0..simulation.moves.size { total += simulation.chain_from(id).moves.size }
-  taken = Clock.monotonic() - began
-  if total != 242_903 or taken > 2s { panic("the chains held {total} moves, and took {taken}") }
-}
-
-fn check_distances() {
-  simulation = settled(300, 0.5, :unlimited, 27_240)
+fn check_moves_of_a_run() {
+  simulation = settled_board(300, 0.5, :unlimited, 27_240)
   places = simulation.population().places
   began = Clock.monotonic()
   total = simulation.moves.sum(move => {
@@ -63,7 +35,6 @@ fn check_board(columns: Size, rows: Size, diagonals: Bool, wraps: Bool) {
   }
 }
 
-// On a board of any shape and kind, a distance should be quick to tell however long it is.
 fn check_boards() {
   // On a side of one or two cells, wrapping adds no links.
   shapes = [
@@ -83,8 +54,6 @@ fn check_boards() {
 }
 
 fn main() {
-  check_held_back()
-  check_chains()
-  check_distances()
+  check_moves_of_a_run()
   check_boards()
 }
