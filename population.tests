@@ -1,5 +1,3 @@
-import ./clustering { Sorting }
-
 fn houses() -> Places { Places([2, 0, 1], [(0, 2)]) }
 
 test "each agent is in the place that was given for it" {
@@ -41,23 +39,6 @@ test "scattering makes every choice of seats equally likely" {
   // deviation of a count is 26.
   expect counts.size == 3
   expect counts.all((_, count) => 900 < count < 1100)
-}
-
-test "agents that were drawn with the scattering's own seed don't start out sorted" {
-  seed = each(1..4)
-  var rng = random.new(seed)
-  groups = List.filled_by(690, _ => rng.below(2))
-  start = Population.scattered(Places.grid(48, 16), groups, seed)
-
-  // At random, half of the pairs are alike, with a standard deviation of 0.01.
-  expect 0.46 < (try Sorting.of(start, group => group).like_share()) < 0.54
-}
-
-test "no replicate starts out sorted when each draws its agents from a stream of its own" {
-  var rng = random.stream(1, each(0..6))
-  groups = List.filled_by(690, _ => rng.below(2))
-  start = Population.scattered(Places.grid(48, 16), groups, 1)
-  expect 0.46 < (try Sorting.of(start, group => group).like_share()) < 0.54
 }
 
 fn street() -> Population<Text> {

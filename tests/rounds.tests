@@ -1,36 +1,10 @@
 // Who gets to move when, as a user sees it in the record.
 
-import neighbors { AgentId, Baseline, Places, Population, Rules, Score, Simulation, Surroundings }
-import random
-
-// Everyone starts at the foot of a ladder that has room for them all on each rung.
-const top = 499
-const enough = 1000.0
-
-// A climber always wants a higher rung. So does anyone else, unless it has the company that it
-// likes.
-type Agent = climber | likes_housemates(Int)
-
-fn height(agent: Agent, around: Surroundings<Agent>) -> Score {
-  if agent == :likes_housemates(around.housemates().size) { enough } else { F64(around.place) }
-}
-
-fn ladder(take agents: List<Agent>) -> Population<Agent> {
-  Population(Places(List.filled(top + 1, agents.size), []), agents, List.filled(agents.size, 0))
-}
-
-fn climb(start: Population<Agent>, seed: Int, max_moves: Size) -> Simulation<Agent> {
-  var simulation = Simulation(start, Rules<Agent> { score: height, content_at: enough }, seed)
-  _ = simulation.run(max_moves)
-  simulation
-}
-
-fn movers(simulation: Simulation<Agent>) -> List<AgentId> {
-  simulation.moves.map(move => move.mover.agent)
-}
+import neighbors { AgentId }
+import /samples/ladders { Resident, climb, ladder, movers, top }
 
 test "everyone who can move gets one turn in each round" (seed: Int) {
-  moves = climb(ladder(List.filled(5, Agent.climber)), seed, 5 * top).moves
+  moves = climb(ladder(List.filled(5, Resident.climber)), seed, 5 * top).moves
   var climbing: List<AgentId> = [0, 1, 2, 3, 4], done = 0
   while not climbing.is_empty() {
     round = moves[done..].first_items(climbing.size)
@@ -43,7 +17,7 @@ test "everyone who can move gets one turn in each round" (seed: Int) {
 }
 
 test "every order of turns is equally likely, whatever the last round's was" {
-  start = ladder(List.filled(3, Agent.climber))
+  start = ladder(List.filled(3, Resident.climber))
   var counts = Map<List<AgentId>, Int>()
   for seed in 0..3600 {
     simulation = climb(start, seed, 6)
@@ -81,7 +55,7 @@ test "an agent that's unsettled during a round keeps a turn that it had left" {
 
 test "a round goes on across a change of capacity" (seed: Int) {
   // The top rung has room for everyone already, so more seats there add no option.
-  start = ladder(List.filled(5, Agent.climber))
+  start = ladder(List.filled(5, Resident.climber))
   var simulation = climb(start, seed, 0)
   for extra in 1..=12 {
     simulation.set_capacity(top, 5 + extra)
@@ -89,42 +63,4 @@ test "a round goes on across a change of capacity" (seed: Int) {
   }
 
   expect simulation.moves == climb(start, seed, 12).moves
-}
-
-// The first thing that the scattering, the run and the baseline each leave to chance. Each is a
-// choice between 0 and 1.
-fn first_draws(seed: Int) -> [Int; 3] {
-  pair = Places([1, 1], [])
-  home = Population<Int>.scattered(pair, [7], seed).homes[0]
-  first_mover = movers(climb(ladder([:climber, :climber]), seed, 1))[0]
-  seated = Population<Int>(pair, [7], [0])
-  shuffle = Baseline { shuffles: 1, seed }.compare(seated, shuffled => F64(shuffled.homes[0]))
-  [home, first_mover, Int(shuffle.shuffled[0] == 1.0)]
-}
-
-test "one seed gives independent draws to the user, the scattering, the run and the baseline" {
-  var counts = Map<(Int, [Int; 3]), Int>()
-  for seed in 0..3200 {
-    var own = random.new(seed)
-    counts.increment((own.below(2), first_draws(seed)))
-  }
-
-  // The standard deviation of a count is 14.
-  expect counts.size == 16
-  expect counts.all((_, count) => 150 < count < 250)
-}
-
-test "none of the user's numbered streams foretells the scattering, the run or the baseline" {
-  draws = List.filled_by(256, seed => first_draws(seed))
-  for index in 0..1000 {
-    var agreements = [0; 3]
-    for seed, drawn in draws {
-      var own = random.stream(seed, index)
-      guess = own.below(2)
-      for at, draw in drawn { agreements[at] += Int(draw == guess) }
-    }
-
-    // By chance, half of them agree, with a standard deviation of 8.
-    expect agreements.all(count => 80 < count < 176)
-  }
 }

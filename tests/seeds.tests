@@ -1,8 +1,9 @@
-// With no reach or choice given, a seed has to keep giving the run that it always has. The numbers
-// here were recorded before either existed.
+// What a seed gives: the same runs as ever, and draws that are independent of each other.
 
-import neighbors { Places, Rules, Score, Simulation }
+import neighbors { Baseline, Places, Population, Rules, Score, Simulation, Sorting }
+import random
 import /samples/boards { like_share, two_groups }
+import /samples/ladders { climb, ladder, movers }
 
 // Boils the runs of several seeds down to one number.
 fn fingerprint(places: Places, agent_count: Size, content_at: Score) -> Int {
@@ -35,4 +36,59 @@ test "a full board gives its recorded runs" {
 
 test "a map of shared places, some with no route, gives its recorded runs" {
   expect fingerprint(Places([6, 0, 9, 4, 7, 5], [(0, 1), (1, 2), (3, 4)]), 26, 0.7) == 552_513_381
+}
+
+// The first thing that the scattering, the run and the baseline each leave to chance. Each is a
+// choice between 0 and 1.
+fn first_draws(seed: Int) -> [Int; 3] {
+  pair = Places([1, 1], [])
+  home = Population<Int>.scattered(pair, [7], seed).homes[0]
+  first_mover = movers(climb(ladder([:climber, :climber]), seed, 1))[0]
+  seated = Population<Int>(pair, [7], [0])
+  shuffle = Baseline { shuffles: 1, seed }.compare(seated, shuffled => F64(shuffled.homes[0]))
+  [home, first_mover, Int(shuffle.shuffled[0] == 1.0)]
+}
+
+test "one seed gives independent draws to the user, the scattering, the run and the baseline" {
+  var counts = Map<(Int, [Int; 3]), Int>()
+  for seed in 0..3200 {
+    var own = random.new(seed)
+    counts.increment((own.below(2), first_draws(seed)))
+  }
+
+  // The standard deviation of a count is 14.
+  expect counts.size == 16
+  expect counts.all((_, count) => 150 < count < 250)
+}
+
+test "none of the user's numbered streams foretells the scattering, the run or the baseline" {
+  draws = List.filled_by(256, seed => first_draws(seed))
+  for index in 0..1000 {
+    var agreements = [0; 3]
+    for seed, drawn in draws {
+      var own = random.stream(seed, index)
+      guess = own.below(2)
+      for at, draw in drawn { agreements[at] += Int(draw == guess) }
+    }
+
+    // By chance, half of them agree, with a standard deviation of 8.
+    expect agreements.all(count => 80 < count < 176)
+  }
+}
+
+test "agents that were drawn with the scattering's own seed don't start out sorted" {
+  seed = each(1..4)
+  var rng = random.new(seed)
+  groups = List.filled_by(690, _ => rng.below(2))
+  start = Population.scattered(Places.grid(48, 16), groups, seed)
+
+  // At random, half of the pairs are alike, with a standard deviation of 0.01.
+  expect 0.46 < (try Sorting.of(start, group => group).like_share()) < 0.54
+}
+
+test "no replicate starts out sorted when each draws its agents from a stream of its own" {
+  var rng = random.stream(1, each(0..6))
+  groups = List.filled_by(690, _ => rng.below(2))
+  start = Population.scattered(Places.grid(48, 16), groups, 1)
+  expect 0.46 < (try Sorting.of(start, group => group).like_share()) < 0.54
 }
