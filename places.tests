@@ -25,7 +25,7 @@ test "a single row that wraps is a ring" {
   expect Places.grid(4, 1, wraps: true).links == [[1, 3], [0, 2], [1, 3], [0, 2]]
 }
 
-fn distance(a: Int, b: Int, length: Int, wraps: Bool) -> Int {
+fn gap(a: Int, b: Int, length: Int, wraps: Bool) -> Int {
   direct = (a - b).abs()
   if wraps { min(direct, length - direct) } else { direct }
 }
@@ -41,8 +41,8 @@ test "a grid links just the cells that touch, and its distances are counted in s
   for a in 0..grid.count() {
     var touching = List<PlaceId>()
     for b in 0..grid.count() {
-      across = distance(a % columns, b % columns, columns, wraps)
-      down = distance(a / columns, b / columns, rows, wraps)
+      across = gap(a % columns, b % columns, columns, wraps)
+      down = gap(a / columns, b / columns, rows, wraps)
       apart = if diagonals { max(across, down) } else { across + down }
       expect grid.distance(a, b) == apart
       if apart == 1 { touching.push(b) }
@@ -87,6 +87,11 @@ test "a board's opposite corners are nearer with diagonals, and nearer still wit
   expect Places.grid(5, 5, wraps: true).distance(0, 24) == 1
 }
 
+test "a ring that's numbered out of order has a ring's distances" {
+  ring = Places(List.filled(5, 1), [(0, 2), (2, 4), (4, 1), (1, 3), (3, 0)])
+  expect List.filled_by(5, to => ring.distance(0, to)) == [0, 2, 1, 1, 2]
+}
+
 test "a route may pass through a place of capacity 0, and with no route there's no distance" {
   places = Places([1, 0, 1, 1], [(0, 1), (1, 2)])
   expect places.distance(0, 0) == 0 and places.distance(0, 2) == 2
@@ -96,4 +101,14 @@ test "a route may pass through a place of capacity 0, and with no route there's 
 test "an error says which place or link is at fault" {
   expect "{PlacesError.negative_capacity(3)}" == "place 3 has a negative capacity"
   expect "{PlacesError.bad_link(0, 9)}" == "the link from 0 to 9 names a place that doesn't exist"
+}
+
+test "a map with several faults is refused for its capacities first" {
+  expect refusal([1 << 56, 1], []) == "there are too many places or seats to count"
+  expect refusal([1, -1], [(0, 9)]) == "place 1 has a negative capacity"
+}
+
+fn refusal(capacities: [Int], links: [(Int, Int)]) -> Text? {
+  _ = Places(capacities, links) catch e { return "{e}" }
+  none
 }

@@ -75,3 +75,13 @@ test "an error says which agent or place is at fault" {
   expect "{PlacementError.no_such_place(1, 9)}" == "agent 1 is in place 9, which doesn't exist"
   expect "{PlacementError.too_few_seats(4, 3)}" == "there are 4 agents, but only 3 seats"
 }
+
+test "a placement with several faults is refused for its count of homes first" {
+  expect refusal([1, 1]) == "place 1 has more agents than its capacity"
+  expect refusal([0, 1, 9]) == "there are 2 agents, but 3 homes"
+}
+
+fn refusal(homes: [Int]) -> Text? {
+  _ = Population<Int>(Places([1, 1], []), [7, 8], homes) catch e { return "{e}" }
+  none
+}

@@ -130,6 +130,13 @@ test "a refusal says why" {
     == "a capacity of 5 for place 3 would give the map over 2^56 seats"
 }
 
+test "a negative capacity for a place that doesn't exist is refused for the place" {
+  var simulation = Simulation(Population<Int>(Places([1, 1], []), [0, 1], [0, 1]), chasing(), 1)
+  var refusal = ""
+  simulation.set_capacity(9, -1) catch e { refusal = "{e}" }
+  expect refusal == "place 9 doesn't exist"
+}
+
 fn share_in_place_1(population: Population<Agent>) -> F64 {
   Baseline { shuffles: 3000 }.compare(population, shuffled => F64(shuffled.homes[0])).expected()
 }
@@ -155,4 +162,18 @@ test "a change of capacity reaches neither the start, nor an earlier copy, nor a
   expect simulation.population().places.capacities == [1, 2, 1]
   expect earlier.places.capacities == [1, 1, 1] and start.places.capacities == [1, 0, 1]
   expect other.run(10) == :settled and other.moves.is_empty()
+}
+
+test "a copy of a run has its own capacities, moves and chains" (seed: Int, choice: Choice) {
+  start = Population<Int>(Places([2, 2], []), [0, 1], [0, 1])
+  var original = Simulation(start, chasing(), seed, choice)
+  expect original.run(3) == :out_of_moves and original.population().homes == [0, 0]
+
+  var closed = copy original
+  closed.set_capacity(1, 0)
+  expect closed.run(2) == :settled and closed.moves.size == 3
+  expect closed.chain_from(1) == Chain { moves: [1, 2], depth: 1 }
+
+  expect original.run(2) == :out_of_moves and original.capacity_changes.is_empty()
+  expect original.chain_from(1) == Chain { moves: [1, 2, 3, 4], depth: 3 }
 }

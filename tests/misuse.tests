@@ -1,7 +1,7 @@
 // A caller's mistake has to stop the program, and not give an answer that looks right.
 
 import neighbors {
-  Baseline, Change, Places, Population, Reach, Rules, Score, Simulation, Surroundings,
+  Baseline, Change, LinkCount, Places, Population, Reach, Rules, Score, Simulation, Surroundings,
 }
 import sim
 import tasks
@@ -68,4 +68,8 @@ test "a measurement that isn't finite panics" {
   expect tasks.isolated(() => Baseline {}.compare(alone(), _ => value)) fails tasks.StopReport {
     ..,
   }
+}
+
+test "a number can be checked before it's used as a reach" {
+  expect LinkCount.of(-1) is none and LinkCount.of(0) == 0
 }

@@ -1,16 +1,24 @@
 // What a seed gives: the same runs as ever, and draws that are independent of each other.
 
-import neighbors { Baseline, Places, Population, Rules, Score, Simulation, Sorting }
+import neighbors { Baseline, Choice, Places, Population, Reach, Rules, Score, Simulation, Sorting }
 import random
-import /samples/boards { like_share, two_groups }
+import /samples/boards { like_share, two_groups, wanting_alike }
 import /samples/ladders { climb, ladder, movers }
 
+// These rules leave the reach to its default.
+fn plain(content_at: Score) -> Rules<Int> { Rules<Int> { score: like_share, content_at } }
+
 // Boils the runs of several seeds down to one number.
-fn fingerprint(places: Places, agent_count: Size, content_at: Score) -> Int {
+fn fingerprint(
+  places: Places,
+  agent_count: Size,
+  rules: Rules<Int>,
+  choice: Choice = :random,
+) -> Int {
   var mixed = 0
   for seed in 0..8 {
     start = two_groups(places, agent_count, seed)
-    var simulation = Simulation(start, Rules<Int> { score: like_share, content_at }, seed)
+    var simulation = Simulation(start, rules, seed, choice)
     _ = simulation.run(400)
     for move in simulation.moves {
       for number in [Int(move.mover.agent), move.mover.to, move.partner?.agent else -1] {
@@ -23,19 +31,32 @@ fn fingerprint(places: Places, agent_count: Size, content_at: Score) -> Int {
 }
 
 test "a board with vacancies gives its recorded runs" {
-  expect fingerprint(Places.grid(12, 12), 130, 0.5) == 325_168_610
+  expect fingerprint(Places.grid(12, 12), 130, plain(0.5)) == 325_168_610
 }
 
 test "a board where many get stuck gives its recorded runs" {
-  expect fingerprint(Places.grid(10, 10, wraps: true), 92, 0.8) == 315_404_071
+  expect fingerprint(Places.grid(10, 10, wraps: true), 92, plain(0.8)) == 315_404_071
 }
 
 test "a full board gives its recorded runs" {
-  expect fingerprint(Places.grid(10, 10, diagonals: false), 100, 0.6) == 560_512_668
+  expect fingerprint(Places.grid(10, 10, diagonals: false), 100, plain(0.6)) == 560_512_668
 }
 
 test "a map of shared places, some with no route, gives its recorded runs" {
-  expect fingerprint(Places([6, 0, 9, 4, 7, 5], [(0, 1), (1, 2), (3, 4)]), 26, 0.7) == 552_513_381
+  expect fingerprint(Places([6, 0, 9, 4, 7, 5], [(0, 1), (1, 2), (3, 4)]), 26, plain(0.7))
+    == 552_513_381
+}
+
+test "each way of choosing gives its recorded runs, with a reach and without" {
+  (choice, reach, recorded) = each(
+    (Choice.best, Reach.unlimited, 513_802_867),
+    (Choice.nearest, Reach.unlimited, 590_378_168),
+    (Choice.random, Reach.links(2), 359_757_151),
+    (Choice.best, Reach.links(2), 15_171_608),
+    (Choice.nearest, Reach.links(2), 890_351_940),
+  )
+
+  expect fingerprint(Places.grid(12, 12), 130, wanting_alike(0.5, reach), choice) == recorded
 }
 
 // The first thing that the scattering, the run and the baseline each leave to chance. Each is a

@@ -49,6 +49,37 @@ test "an agent with a reach of 0 stays put" (seed: Int, choice: Choice) {
   expect simulation.held_back() == [0]
 }
 
+fn below_infinity(reach: Reach) -> Population<Agent> {
+  infinity = F64.infinity()
+  lined_up([Agent { scores: [-infinity, -infinity, 0.0, infinity], reach }], [0])
+}
+
+test "minus infinity is no gain on itself, and infinity can be enough" (seed: Int) {
+  choice = each(Choice.all)
+  short = settled(below_infinity(:links(1)), F64.infinity(), seed, choice)
+  expect short.moves.is_empty() and short.held_back() == [0]
+
+  longer = settled(below_infinity(:links(2)), F64.infinity(), seed, choice)
+  expect stops(longer) == [2, 3] and longer.discontented().is_empty()
+}
+
+// Each would score higher in the other's place.
+fn envious_pair() -> Population<Agent> {
+  lined_up([Agent { scores: [0.0, 5.0] }, Agent { scores: [9.0, 5.0] }], [0, 1])
+}
+
+test "an agent whose only partner is content isn't held back" (seed: Int) {
+  simulation = settled(envious_pair(), 5.0, seed, each(Choice.all))
+  expect simulation.moves.is_empty() and simulation.discontented() == [0]
+  expect simulation.held_back().is_empty()
+}
+
+test "a trade needn't make both agents content" (seed: Int) {
+  simulation = settled(envious_pair(), 6.0, seed, each(Choice.all))
+  expect simulation.moves.size == 1 and simulation.moves[0].partner is not none
+  expect simulation.population().homes == [1, 0] and simulation.discontented() == [0]
+}
+
 // The agents at the two ends would like each other's places.
 fn would_be_traders(last_reach: Reach) -> Population<Agent> {
   agents: List<Agent> = [
