@@ -75,26 +75,30 @@ fn Rules.judge(self, agents: [Agent], agent: AgentId, view: View) -> Score {
 pub fn Rules.permits(self, population: Population<Agent>, change: Change) -> Bool {
   claim result == @is_permitted(population, change)
 
-  if not @agrees_to(population, change) { return false }
+  if not @agrees_to(population, change, agent => @score_of(population, agent)) { return false }
   var survey = Survey(population.places, population.homes[change.agent])
   @reaches(population, change, edit survey)
 }
 
-fn Rules.agrees_to(self, population: Population<Agent>, change: Change) -> Bool {
-  claim result == @is_agreed(population, change)
-
+// Whether a move or trade would be permitted if everybody's reach were unlimited. `score_now` gives
+// an agent's present score, so that a caller who keeps the scores needn't have them worked out.
+internal fn Rules.agrees_to(
+  self,
+  population: Population<Agent>,
+  change: Change,
+  score_now: fn(AgentId) -> Score,
+) -> Bool {
   if not population.is_possible(change) { return false }
-  partner = change.partner else return @allows_moves and @wants(population, change)
-  @allows_trades
-    and @wants(population, change)
-    and @wants(population, population.reversed(change, partner))
+  is_allowed = if change.partner is none { @allows_moves } else { @allows_trades }
+  if not is_allowed or not @wants(population, change, score_now(change.agent)) { return false }
+  partner = change.partner else return true
+  @wants(population, population.reversed(change, partner), score_now(partner))
 }
 
-fn Rules.wants(self, population: Population<Agent>, change: Change) -> Bool {
+fn Rules.wants(self, population: Population<Agent>, change: Change, score_now: Score) -> Bool {
   proved require population.is_possible(change)
 
-  now = @score_of(population, change.agent)
-  now < @content_at and @score_after(population, change) > now
+  score_now < @content_at and @score_after(population, change) > score_now
 }
 
 internal fn Rules.reach_of(self, population: Population<Agent>, agent: AgentId) -> Reach {

@@ -113,17 +113,7 @@ fn Town.permits(self, change: Change, edit survey: Survey) -> Bool {
 fn Town.agrees_to(self, change: Change) -> Bool {
   claim result == @rules.is_agreed(@population, change)
 
-  if not @population.is_possible(change) { return false }
-  partner = change.partner else return @rules.allows_moves and @wants(change)
-  @rules.allows_trades and @wants(change) and @wants(@population.reversed(change, partner))
-}
-
-fn Town.wants(self, change: Change) -> Bool {
-  proved require @population.is_possible(change)
-  claim result == @rules.is_wanted(@population, change)
-
-  now = @scores[change.agent]
-  now < @rules.content_at and @rules.score_after(@population, change) > now
+  @rules.agrees_to(@population, change, agent => @scores[agent])
 }
 
 // Returns every change that's permitted for an agent, once each.
