@@ -7,6 +7,7 @@ import random { Rng }
 import ./places { PlaceId, is_rising }
 import ./population { AgentId, Change, Population }
 import ./rules { Rules, Score, is_from_home }
+import ./stuck { StuckMemo }
 import ./survey { Survey }
 
 internal type Town<Agent: Owned> {
@@ -16,12 +17,7 @@ internal type Town<Agent: Owned> {
   pub readonly scores: List<Score>,
   pub readonly discontented: Set<AgentId>,
   vacancies: Set<PlaceId>,
-  // A count of the changes so far, including those of capacity. Each place has the time of the last
-  // change in it or next to it, or to its capacity, and each agent the time when it was last found
-  // to have no options, or -1.
-  time: Int,
-  disturbed_at: List<Int>,
-  stuck_at: List<Int>,
+  memo: StuckMemo,
 }
   // Nothing that's kept is ever out of date.
   claim @scores.size == @population.homes.size
@@ -32,14 +28,13 @@ internal type Town<Agent: Owned> {
   claim every place: PlaceId {
     @vacancies.has(place) == (place < @population.places.count() and @population.has_vacancy(place))
   }
-  claim @disturbed_at.size == @population.places.count() and @stuck_at.size == @scores.size
-  claim every time in @stuck_at { time <= @time }
-  claim every time in @disturbed_at { time <= @time }
+  claim @memo.disturbed_at.size == @population.places.count()
+    and @memo.stuck_at.size == @scores.size
   // What was refused stays refused, until something changes at one end of it.
   claim every change: Change {
     if @rules.is_permitted(@population, change) {
-      max(@disturbed_at[@population.homes[change.agent]], @disturbed_at[change.to])
-        > @stuck_at[change.agent]
+      max(@memo.disturbed_at[@population.homes[change.agent]], @memo.disturbed_at[change.to])
+        > @memo.stuck_at[change.agent]
     }
   }
 
@@ -49,8 +44,8 @@ spec fn lists_the_discontented(listed: Set<AgentId>, scores: [Score], content_at
   }
 }
 
-// This leaves out `stuck_at`, which only saves work. The order of the sets counts, since a turn
-// draws from them.
+// This leaves out who was found stuck, which only saves work. The order of the sets counts, since a
+// turn draws from them.
 internal spec fn Town.is_same_town(self, other: Town<Agent>) -> Bool {
   identical(@population, other.population)
     and identical(@rules, other.rules)
@@ -58,8 +53,8 @@ internal spec fn Town.is_same_town(self, other: Town<Agent>) -> Bool {
     and identical(@scores, other.scores)
     and identical(@discontented, other.discontented)
     and identical(@vacancies, other.vacancies)
-    and @time == other.time
-    and @disturbed_at == other.disturbed_at
+    and @memo.time == other.memo.time
+    and @memo.disturbed_at == other.memo.disturbed_at
 }
 
 internal fn Town.new(
@@ -83,30 +78,19 @@ internal fn Town.new(
     if population.has_vacancy(place) { vacancies.add(place) }
   }
 
-  disturbed_at = List.filled(population.places.count(), 0)
-  stuck_at = List.filled(scores.size, -1)
-  Town {
-    population,
-    rules,
-    choice,
-    scores,
-    discontented,
-    vacancies,
-    time: 0,
-    disturbed_at,
-    stuck_at,
-  }
+  memo = StuckMemo(population.places.count(), scores.size)
+  Town { population, rules, choice, scores, discontented, vacancies, memo }
 }
 
-// Gives the same answer as the rules do, without working out again what's already known. Late in a
-// run, most turns go to agents who are stuck, and that saves much of their scoring.
+// Gives the same answer as the rules do, without working out again what's already known.
 fn Town.permits(self, change: Change, edit survey: Survey) -> Bool {
-  proved require is_from_home(survey, @population, change.agent) and change.to < @disturbed_at.size
+  proved require is_from_home(survey, @population, change.agent)
+    and change.to < @population.places.count()
   claim is_from_home(survey, @population, change.agent)
   claim result == @rules.is_permitted(@population, change)
 
   home = @population.homes[change.agent]
-  if max(@disturbed_at[home], @disturbed_at[change.to]) <= @stuck_at[change.agent] { return false }
+  if @memo.rules_out(change.agent, home, change.to) { return false }
   @agrees_to(change) and @rules.reaches(@population, change, edit survey)
 }
 
@@ -156,7 +140,7 @@ fn Town.options(self, agent: AgentId, edit survey: Survey) -> List<Change> {
 // Returns an agent's permitted changes that would take it to one of some places.
 fn Town.options_in(self, agent: AgentId, area: [PlaceId], edit survey: Survey) -> List<Change> {
   proved require is_from_home(survey, @population, agent)
-  proved require every place in area { place < @disturbed_at.size }
+  proved require every place in area { place < @population.places.count() }
   claim is_from_home(survey, @population, agent)
   claim @lists_options_in(result, agent, area)
   claim every change in result {
@@ -218,7 +202,7 @@ internal fn Town.choose(edit self, agent: AgentId, edit rng: Rng) -> Change? {
   }
 
   change = @pick(agent, edit rng)
-  if change is none and @discontented.has(agent) { @stuck_at[agent] = @time }
+  if change is none and @discontented.has(agent) { @memo.note_stuck(agent) }
   change
 }
 
@@ -273,7 +257,7 @@ fn Town.has_option(self, agent: AgentId, edit lures: List<Size>, edit rng: Rng) 
   claim result == not @is_stuck(agent)
 
   // Nothing has changed since its last turn, which is so for everyone once a long run has settled.
-  if @stuck_at[agent] == @time { return false }
+  if @memo.is_still_stuck(agent) { return false }
 
   if @rules.reach_of(@population, agent) is :unlimited {
     return @has_any(:permitted, agent, edit lures, edit rng)
@@ -294,7 +278,8 @@ spec fn Town.is_sought(self, sought: Sought, change: Change) -> Bool {
 }
 
 fn Town.suits(self, sought: Sought, change: Change, edit survey: Survey) -> Bool {
-  proved require is_from_home(survey, @population, change.agent) and change.to < @disturbed_at.size
+  proved require is_from_home(survey, @population, change.agent)
+    and change.to < @population.places.count()
   claim is_from_home(survey, @population, change.agent)
   claim result == @is_sought(sought, change)
 
@@ -371,8 +356,7 @@ internal fn Town.apply(edit self, change: Change) -> List<AgentId> {
 
   // A score sees no further than the linked places, so nobody else's can have changed.
   area = @population.places_near(left, change.to)
-  @time += 1
-  stamp(edit @disturbed_at, area, @time)
+  @memo.disturb(area)
 
   near = @population.agents_in(area)
   var unsettled = List<AgentId>()
@@ -428,9 +412,7 @@ internal fn Town.set_capacity(edit self, place: PlaceId, capacity: Size) {
   @population.set_capacity(place, capacity)
   if @population.has_vacancy(place) { @vacancies.add(place) } else { @vacancies.swap_remove(place) }
 
-  // Those who were stuck have to try it again.
-  @time += 1
-  @disturbed_at[place] = @time
+  @memo.disturb([place])
 
   prove every change: Change {
     if change.to != place and @rules.is_permitted(@population, change) {
@@ -439,14 +421,4 @@ internal fn Town.set_capacity(edit self, place: PlaceId, capacity: Size) {
   } by {
     was_permitted_if_possible(@rules, old @population, @population, change)
   }
-}
-
-fn stamp(edit times: List<Int>, area: [PlaceId], now: Int) {
-  proved require every place in area { place < times.size }
-  claim times.size == old times.size
-  claim every place, time in times {
-    time == if area.has(place) { now } else { (old times)[place] }
-  }
-
-  for place in area { times[place] = now }
 }
