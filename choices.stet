@@ -11,6 +11,56 @@ pub type Choice =
   // equals, the highest score.
   | nearest
 
+// These two numbers decide what a seed gives. Any value would be as fair, but another one
+// makes other draws, or lists tied options in another order. tests/seeds.tests would notice.
+//
+// Each limits a shortcut to an eighth of the candidates, so that when it finds nothing, it has
+// added little to the cost of going through them all.
+const candidates_per_guess = 8
+const candidates_per_nearby_place = 8
+
+// Picks a change for an agent's turn, and remembers it if there's none.
+internal fn Town.choose(edit self, agent: AgentId, edit rng: Rng) -> Change? {
+  claim @is_same_town(old self)
+  claim if result is some(change) {
+    @rules.is_permitted(@population, change)
+  } else {
+    @is_stuck(agent)
+  }
+
+  change = @pick(agent, edit rng)
+  if change is none and @discontented.has(agent) { @memo.note_stuck(agent) }
+  change
+}
+
+internal spec fn Town.is_stuck(self, agent: AgentId) -> Bool {
+  every change: Change {
+    if change.agent == agent { not @rules.is_permitted(@population, change) }
+  }
+}
+
+// The answer doesn't depend on who's waiting, or on the generator. Trying the turns that come next,
+// from the last of `waiting`, keeps this about as quick as the next move, so a caller can ask after
+// every one. A fixed order would go through the same stuck agents and useless places each time.
+internal fn Town.is_settled(self, waiting: [AgentId], rng: Rng) -> Bool {
+  claim result == @rules.permits_nothing(@population)
+
+  var ahead = copy rng
+  for agent in reverse waiting {
+    if @pick(agent, edit ahead) is not none { return false }
+  }
+
+  for at in 0..@discontented.size {
+    invariant every earlier in 0..at { @is_stuck(@discontented.key_at(earlier)) }
+
+    if @pick(@discontented.key_at(at), edit ahead) is not none { return false }
+  }
+
+  prove every change: Change { not @rules.is_permitted(@population, change) }
+
+  true
+}
+
 // Picks one of an agent's permitted changes. Those that it likes equally are equally likely.
 fn Town.pick(self, agent: AgentId, edit rng: Rng) -> Change? {
   claim if result is some(change) {
@@ -24,7 +74,7 @@ fn Town.pick(self, agent: AgentId, edit rng: Rng) -> Change? {
   var survey = Survey(@population.places, @population.homes[agent])
   tied = match @choice {
     :random => {
-      if @guess(agent, edit survey, edit rng) is some(change) { return change }
+      if @guess_option(agent, edit survey, edit rng) is some(change) { return change }
       @options(agent, edit survey)
     }
     :best => {
@@ -39,7 +89,7 @@ fn Town.pick(self, agent: AgentId, edit rng: Rng) -> Change? {
 
 // A few guesses usually find a permitted change, so only an agent with few options or none pays to
 // list them all.
-fn Town.guess(self, agent: AgentId, edit survey: Survey, edit rng: Rng) -> Change? {
+fn Town.guess_option(self, agent: AgentId, edit survey: Survey, edit rng: Rng) -> Change? {
   proved require is_from_home(survey, @population, agent)
   claim is_from_home(survey, @population, agent)
   claim if result is some(change) {
@@ -49,13 +99,8 @@ fn Town.guess(self, agent: AgentId, edit survey: Survey, edit rng: Rng) -> Chang
   // The guesses are from the whole map, so nearly all would be beyond a short reach.
   if @rules.reach_of(@population, agent) is not :unlimited { return none }
 
-  count = @candidate_count()
-  for _ in 0..count / 8 {
-    guess = @candidate(agent, rng.below(count))
-    if @permits(guess, edit survey) { return guess }
-  }
-
-  none
+  tries = @candidate_count() / candidates_per_guess
+  @guess(agent, tries, edit rng, change => @permits(change, edit survey))
 }
 
 // Returns the options that tie as nearest. The survey mustn't have been widened yet.
@@ -76,15 +121,16 @@ fn Town.nearest(self, agent: AgentId, edit survey: Survey) -> List<Change> {
   @highest(closest(if satisfying.is_empty() { options } else { satisfying }, edit survey))
 }
 
-// This only decides how long the search takes. Once it has gone some way, it's quicker to go
-// through the candidates than through the rest of the map.
+// Once a search has gone some way, it's quicker to go through the candidates than through the rest
+// of the map. Both find the same options, but in different orders, so this affects which of them a
+// seed picks.
 fn Town.should_look_farther(self, agent: AgentId, survey: Survey) -> Bool {
   proved require agent < @scores.size
 
   if survey.ring.is_empty() { return false }
   match @rules.reach_of(@population, agent) {
     :links(limit) => survey.radius < limit
-    :unlimited => survey.distances.size <= @candidate_count() / 8
+    :unlimited => survey.distances.size <= @candidate_count() / candidates_per_nearby_place
   }
 }
 

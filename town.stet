@@ -1,7 +1,7 @@
 // A population under its rules, with the scores and vacancies kept up to date so that a permitted
 // change is quick to find.
 
-part choices, proofs/town
+part choices, options, proofs/town
 
 import random { Rng }
 import ./places { PlaceId, is_rising }
@@ -80,158 +80,6 @@ internal fn Town.new(
 
   memo = StuckMemo(population.places.count(), scores.size)
   Town { population, rules, choice, scores, discontented, vacancies, memo }
-}
-
-// Gives the same answer as the rules do, without working out again what's already known.
-fn Town.permits(self, change: Change, edit survey: Survey) -> Bool {
-  proved require is_from_home(survey, @population, change.agent)
-    and change.to < @population.places.count()
-  claim is_from_home(survey, @population, change.agent)
-  claim result == @rules.is_permitted(@population, change)
-
-  home = @population.homes[change.agent]
-  if @memo.rules_out(change.agent, home, change.to) { return false }
-  @agrees_to(change) and @rules.reaches(@population, change, edit survey)
-}
-
-fn Town.agrees_to(self, change: Change) -> Bool {
-  claim result == @rules.is_agreed(@population, change)
-
-  @rules.agrees_to(@population, change, agent => @scores[agent])
-}
-
-// Returns every change that's permitted for an agent, once each.
-fn Town.options(self, agent: AgentId, edit survey: Survey) -> List<Change> {
-  proved require is_from_home(survey, @population, agent)
-  claim is_from_home(survey, @population, agent)
-  claim every change in result {
-    change.agent == agent and @rules.is_permitted(@population, change)
-  }
-
-  claim every change: Change {
-    if change.agent == agent and @rules.is_permitted(@population, change) { result.has(change) }
-  }
-
-  if @rules.reach_of(@population, agent) is :links(limit) {
-    survey.widen_to(limit)
-    return @options_in(agent, survey.distances.keys(), edit survey)
-  }
-
-  var found = List<Change>()
-  for index in 0..@candidate_count() {
-    invariant every earlier in 0..index {
-      change = @candidate(agent, earlier)
-      if @rules.is_permitted(@population, change) { found.has(change) }
-    }
-
-    change = @candidate(agent, index)
-    if @permits(change, edit survey) { found.push(change) }
-  }
-
-  prove every change: Change {
-    if change.agent == agent and @rules.is_permitted(@population, change) { found.has(change) }
-  } by {
-    @is_a_candidate(change)
-  }
-
-  found
-}
-
-// Returns an agent's permitted changes that would take it to one of some places.
-fn Town.options_in(self, agent: AgentId, area: [PlaceId], edit survey: Survey) -> List<Change> {
-  proved require is_from_home(survey, @population, agent)
-  proved require every place in area { place < @population.places.count() }
-  claim is_from_home(survey, @population, agent)
-  claim @lists_options_in(result, agent, area)
-  claim every change in result {
-    change.agent == agent and @rules.is_permitted(@population, change)
-  }
-
-  var found = List<Change>()
-  for done, to in area {
-    move = Change { agent, to }
-    if @permits(move, edit survey) { found.push(move) }
-    for at, partner in @population.occupants[to] {
-      invariant @lists_options_in(found, agent, area[..done])
-      invariant if @rules.is_permitted(@population, move) { found.has(move) }
-      invariant every earlier in @population.occupants[to][..at] {
-        trade = Change { agent, to, partner: earlier }
-        if @rules.is_permitted(@population, trade) { found.has(trade) }
-      }
-
-      trade = Change { agent, to, partner }
-      if @scores[partner] < @rules.content_at and @permits(trade, edit survey) { found.push(trade) }
-    }
-  }
-
-  found
-}
-
-spec fn Town.lists_options_in(self, found: [Change], agent: AgentId, area: [PlaceId]) -> Bool {
-  every change: Change {
-    if change.agent == agent and area.has(change.to) and @rules.is_permitted(@population, change) {
-      found.has(change)
-    }
-  }
-}
-
-// An agent's candidates are a move to each vacancy, and then a trade with each discontented agent.
-fn Town.candidate_count(self) -> Int {
-  @move_count() + if @rules.allows_trades { @discontented.size } else { 0 }
-}
-
-fn Town.move_count(self) -> Int {
-  if @rules.allows_moves { @vacancies.size } else { 0 }
-}
-
-fn Town.candidate(self, agent: AgentId, index: Int) -> Change {
-  proved require 0 <= index < @candidate_count()
-
-  if index < @move_count() { return Change { agent, to: @vacancies.key_at(index) } }
-  partner = @discontented.key_at(index - @move_count())
-  Change { agent, to: @population.homes[partner], partner }
-}
-
-// Picks a change for an agent's turn, and remembers it if there's none.
-internal fn Town.choose(edit self, agent: AgentId, edit rng: Rng) -> Change? {
-  claim @is_same_town(old self)
-  claim if result is some(change) {
-    @rules.is_permitted(@population, change)
-  } else {
-    @is_stuck(agent)
-  }
-
-  change = @pick(agent, edit rng)
-  if change is none and @discontented.has(agent) { @memo.note_stuck(agent) }
-  change
-}
-
-internal spec fn Town.is_stuck(self, agent: AgentId) -> Bool {
-  every change: Change {
-    if change.agent == agent { not @rules.is_permitted(@population, change) }
-  }
-}
-
-// The answer doesn't depend on who's waiting, or on the generator. Trying the turns that come next,
-// from the last of `waiting`, keeps this about as quick as the next move, so a caller can ask after
-// every one. A fixed order would go through the same stuck agents and useless places each time.
-internal fn Town.is_settled(self, waiting: [AgentId], rng: Rng) -> Bool {
-  claim result == @rules.permits_nothing(@population)
-
-  var ahead = copy rng
-  for agent in reverse waiting {
-    if @pick(agent, edit ahead) is not none { return false }
-  }
-
-  for at in 0..@discontented.size {
-    invariant every earlier in 0..at { @is_stuck(@discontented.key_at(earlier)) }
-
-    if @pick(@discontented.key_at(at), edit ahead) is not none { return false }
-  }
-
-  prove every change: Change { not @rules.is_permitted(@population, change) }
-
-  true
 }
 
 // Whether an agent has no permitted change, but would have one if everybody's reach were unlimited.
