@@ -3,7 +3,7 @@
 part of town
 
 // Gives the same answer as the rules do, without working out again what's already known.
-fn Town.permits(self, change: Change, edit survey: Survey) -> Bool {
+internal fn Town.permits(self, change: Change, edit survey: Survey) -> Bool {
   proved require is_from_home(survey, @population, change.agent)
     and change.to < @population.places.count()
   claim is_from_home(survey, @population, change.agent)
@@ -14,14 +14,14 @@ fn Town.permits(self, change: Change, edit survey: Survey) -> Bool {
   @agrees_to(change) and @rules.reaches(@population, change, edit survey)
 }
 
-fn Town.agrees_to(self, change: Change) -> Bool {
+internal fn Town.agrees_to(self, change: Change) -> Bool {
   claim result == @rules.is_agreed(@population, change)
 
   @rules.agrees_to(@population, change, agent => @scores[agent])
 }
 
 // Returns every change that's permitted for an agent, once each.
-fn Town.options(self, agent: AgentId, edit survey: Survey) -> List<Change> {
+internal fn Town.options(self, agent: AgentId, edit survey: Survey) -> List<Change> {
   proved require is_from_home(survey, @population, agent)
   claim is_from_home(survey, @population, agent)
   claim every change in result {
@@ -82,7 +82,7 @@ spec fn Town.lists_options_in(self, found: [Change], agent: AgentId, area: [Plac
 // They're made one at a time, since a search often stops at one of the first.
 internal type Candidates<Agent: Owned> { town: read Town<Agent>, agent: AgentId, index: Size }
 
-Candidates<Agent: Owned> is Iterator {
+pub Candidates<Agent: Owned> is Iterator {
   fn next(edit self) -> Change? {
     claim if result is some(change) {
       (old self).remaining() == [change] + @remaining()
@@ -133,7 +133,7 @@ internal fn Town.guess(
   none
 }
 
-fn Town.candidate_count(self) -> Int {
+internal fn Town.candidate_count(self) -> Int {
   @move_count() + if @rules.allows_trades { @discontented.size } else { 0 }
 }
 

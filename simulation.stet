@@ -1,6 +1,7 @@
 // Lets the discontented take turns, and records what they do.
 
 import random { Rng }
+import ./held_back { HeldBackSearch }
 import ./history { CapacityChange, Chain, Move, MoveId, Relocation }
 import ./places { PlaceId, is_rising }
 import ./population { AgentId, CapacityError, Change, Population }
@@ -140,12 +141,8 @@ pub fn Simulation.held_back(self) -> List<AgentId> {
     result.has(agent) == @town.rules.holds_back(@population(), agent)
   }
 
-  var held = List<AgentId>(), lures = List<Size>(), guesses = copy @rng
-  for agent in @discontented() {
-    if @town.is_held_back(agent, edit lures, edit guesses) { held.push(agent) }
-  }
-
-  held
+  var search = HeldBackSearch(@town, @rng)
+  @discontented().filter(agent => search.is_held_back(agent))
 }
 
 // Whether no permitted move or trade remains.

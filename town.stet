@@ -17,7 +17,7 @@ internal type Town<Agent: Owned> {
   pub readonly scores: List<Score>,
   pub readonly discontented: Set<AgentId>,
   vacancies: Set<PlaceId>,
-  memo: StuckMemo,
+  pub readonly memo: StuckMemo,
 }
   // Nothing that's kept is ever out of date.
   claim @scores.size == @population.homes.size
@@ -80,108 +80,6 @@ internal fn Town.new(
 
   memo = StuckMemo(population.places.count(), scores.size)
   Town { population, rules, choice, scores, discontented, vacancies, memo }
-}
-
-// Whether an agent has no permitted change, but would have one if everybody's reach were unlimited.
-// The lures are the indexes of candidates that suited the agents who were asked about before. They
-// and the generator only affect how soon the answer is known.
-internal fn Town.is_held_back(self, agent: AgentId, edit lures: List<Size>, edit rng: Rng) -> Bool {
-  proved require @are_candidates(lures)
-  claim @are_candidates(lures)
-  claim result == @rules.holds_back(@population, agent)
-
-  @discontented.has(agent)
-    and not @has_option(agent, edit lures, edit rng)
-    and @has_any(:agreed, agent, edit lures, edit rng)
-}
-
-spec fn Town.are_candidates(self, indexes: [Size]) -> Bool {
-  every index in indexes { index < @candidate_count() }
-}
-
-fn Town.has_option(self, agent: AgentId, edit lures: List<Size>, edit rng: Rng) -> Bool {
-  proved require agent < @scores.size and @are_candidates(lures)
-  claim @are_candidates(lures)
-  claim result == not @is_stuck(agent)
-
-  // Nothing has changed since its last turn, which is so for everyone once a long run has settled.
-  if @memo.is_still_stuck(agent) { return false }
-
-  if @rules.reach_of(@population, agent) is :unlimited {
-    return @has_any(:permitted, agent, edit lures, edit rng)
-  }
-
-  var survey = Survey(@population.places, @population.homes[agent])
-  not @options(agent, edit survey).is_empty()
-}
-
-// A change is agreed if it would be permitted with everybody's reach unlimited.
-type Sought = permitted | agreed
-
-spec fn Town.is_sought(self, sought: Sought, change: Change) -> Bool {
-  match sought {
-    :permitted => @rules.is_permitted(@population, change)
-    :agreed => @rules.is_agreed(@population, change)
-  }
-}
-
-fn Town.suits(self, sought: Sought, change: Change, edit survey: Survey) -> Bool {
-  proved require is_from_home(survey, @population, change.agent)
-    and change.to < @population.places.count()
-  claim is_from_home(survey, @population, change.agent)
-  claim result == @is_sought(sought, change)
-
-  match sought {
-    :permitted => @permits(change, edit survey)
-    :agreed => @agrees_to(change)
-  }
-}
-
-// Whether an agent has any change of a kind, anywhere on the map. One that has to be searched for
-// is added to the lures.
-fn Town.has_any(
-  self,
-  sought: Sought,
-  agent: AgentId,
-  edit lures: List<Size>,
-  edit rng: Rng,
-) -> Bool {
-  proved require agent < @scores.size and @are_candidates(lures)
-  claim @are_candidates(lures)
-  claim result == any change: Change { change.agent == agent and @is_sought(sought, change) }
-
-  // The latest lures are the first guesses, so a few places that draw everyone are only searched
-  // for once. The rest are random, to avoid going through the same useless places for every agent.
-  var survey = Survey(@population.places, @population.homes[agent])
-  count = @candidate_count()
-  for lure in reverse lures.last_items(count / 8) {
-    if @suits(sought, @candidate(agent, lure), edit survey) { return true }
-  }
-
-  for _ in lures.size..count / 8 {
-    guess = rng.below(count)
-    if @suits(sought, @candidate(agent, guess), edit survey) {
-      lures.push(guess)
-      return true
-    }
-  }
-
-  for index in 0..count {
-    invariant every earlier in 0..index { not @is_sought(sought, @candidate(agent, earlier)) }
-
-    if @suits(sought, @candidate(agent, index), edit survey) {
-      lures.push(index)
-      return true
-    }
-  }
-
-  prove every change: Change {
-    if change.agent == agent { not @is_sought(sought, change) }
-  } by {
-    if @rules.is_agreed(@population, change) { @is_a_candidate(change) }
-  }
-
-  false
 }
 
 // Makes a change, and returns the agents who were content before it and now aren't.
