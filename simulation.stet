@@ -1,21 +1,18 @@
 // Lets the discontented take turns, and records what they do.
 
-import random { Rng }
 import ./held_back { HeldBackSearch }
 import ./history { CapacityChange, Chain, Move, MoveId, Relocation }
 import ./places { PlaceId, is_rising }
 import ./population { AgentId, CapacityError, Change, Population }
+import ./rounds { Rounds }
 import ./rules { Rules, Score }
-import ./seeds
 import ./town { Choice, Town }
 
 pub type Outcome = settled | out_of_moves
 
 pub type Simulation<Agent: Owned> {
   town: Town<Agent>,
-  rng: Rng,
-  // Those who have yet to take their turns in this round, with the next one last.
-  waiting: List<AgentId>,
+  rounds: Rounds,
   // For each agent, the latest move that unsettled it.
   unsettled_by: List<MoveId?>,
   pub readonly moves: List<Move>,
@@ -78,8 +75,7 @@ pub type Simulation<Agent: Owned> {
 
 spec fn Simulation.is_same_run(self, other: Simulation<Agent>) -> Bool {
   @town.is_same_town(other.town)
-    and identical(@rng, other.rng)
-    and @waiting == other.waiting
+    and identical(@rounds, other.rounds)
     and @unsettled_by == other.unsettled_by
     and @prompted == other.prompted
 }
@@ -98,8 +94,7 @@ pub fn Simulation.new(
   spec start = town.population
   Simulation {
     town,
-    rng: seeds.for_turns(seed),
-    waiting: [],
+    rounds: Rounds(seed),
     unsettled_by,
     moves: [],
     prompted: [],
@@ -141,7 +136,7 @@ pub fn Simulation.held_back(self) -> List<AgentId> {
     result.has(agent) == @town.rules.holds_back(@population(), agent)
   }
 
-  var search = HeldBackSearch(@town, @rng)
+  var search = HeldBackSearch(@town, @rounds.rng)
   @discontented().filter(agent => search.is_held_back(agent))
 }
 
@@ -149,13 +144,12 @@ pub fn Simulation.held_back(self) -> List<AgentId> {
 pub fn Simulation.is_settled(self) -> Bool {
   claim result == @town.rules.permits_nothing(@population())
 
-  @town.is_settled(@waiting, @rng)
+  @town.is_settled(@rounds.waiting, @rounds.rng)
 }
 
 // Makes moves until the population is settled, or this call has made `max_moves`. There has to be a
 // limit, since agents can chase each other forever. Another call carries on from where it stopped.
 pub fn Simulation.run(edit self, max_moves: Size) -> Outcome {
-  claim identical(@town.rules, old @town.rules)
   claim (result == :settled) == @town.rules.permits_nothing(@population())
   claim @moves.size <= old @moves.size + max_moves
   claim result == :settled or @moves.size == old @moves.size + max_moves
@@ -173,7 +167,6 @@ pub fn Simulation.run(edit self, max_moves: Size) -> Outcome {
 pub fn Simulation.step(edit self) -> Move? {
   spec rules = old @town.rules
   spec before = old @town.population
-  claim identical(@town.rules, rules)
   claim (result is none) == rules.permits_nothing(before)
   claim if result is some(move) {
     rules.is_permitted(before, move.change())
@@ -198,7 +191,7 @@ pub fn Simulation.step(edit self) -> Move? {
     if home != before.homes[agent] { rules.can_go(before, agent, before.homes[agent], home) }
   }
 
-  change = try @next_change()
+  change = try @rounds.next_pick(edit @town)
 
   // No change of capacity since the last move has unsettled anyone.
   prove every agent: AgentId {
@@ -261,7 +254,7 @@ pub fn Simulation.set_capacity(edit self, place: Int, capacity: Int) fails Capac
   // Nobody is turned out or unsettled, and nobody gains or loses a turn.
   claim before.differs_only_in_capacities(@population()) and identical(@scores(), old @town.scores)
   claim identical(@moves, old @moves) and @unsettled_by == old @unsettled_by
-  claim @waiting == old @waiting and identical(@rng, old @rng)
+  claim identical(@rounds, old @rounds)
 
   @town.population.check_capacity(place, capacity)
   old_capacity = @town.population.places.capacities[place]
@@ -322,63 +315,4 @@ fn relocation<Agent: Owned>(town: Town<Agent>, before: Standing, causes: [MoveId
     score_after: after.score,
     unsettled_by: causes[before.agent],
   }
-}
-
-// In a round, each agent who was discontented at its start gets one turn, in a random order. Only a
-// whole round with no change shows that there's none to be had. In that case the turns and the
-// draws aren't used up, so after a change of capacity the round goes on from the last move.
-fn Simulation.next_change(edit self) -> Change? {
-  claim identical(@population(), old @town.population) and identical(@town.rules, old @town.rules)
-  claim identical(@moves, old @moves)
-    and identical(@states, old @states)
-    and identical(@befores, old @befores)
-  claim if result is some(change) {
-    @town.rules.is_permitted(@population(), change)
-  } else {
-    @town.rules.permits_nothing(@population()) and @is_same_run(old self)
-  }
-
-  var rng = copy @rng
-  if take_turns(edit @town, edit @waiting, edit rng) is some(change) {
-    @rng = rng
-    return change
-  }
-
-  var round = @town.discontented.keys()
-  rng.shuffle(edit round)
-
-  // The new round leaves out nobody who could move.
-  prove every change: Change {
-    if @town.rules.is_permitted(@town.population, change) { round.has(change.agent) }
-  } by {
-    prove @town.discontented.has(change.agent)
-  }
-
-  change = try take_turns(edit @town, edit round, edit rng)
-  @waiting = round
-  @rng = rng
-  change
-}
-
-// Gives turns to those who are waiting, until one finds a change. If none does, all still wait.
-fn take_turns<Agent: Owned>(
-  edit town: Town<Agent>,
-  edit waiting: List<AgentId>,
-  edit rng: Rng,
-) -> Change? {
-  claim town.is_same_town(old town)
-  claim if result is some(change) {
-    town.rules.is_permitted(town.population, change)
-  } else {
-    waiting == old waiting and every agent in waiting { town.is_stuck(agent) }
-  }
-
-  for at in reverse 0..waiting.size {
-    if town.choose(waiting[at], edit rng) is some(change) {
-      waiting.truncate(at)
-      return change
-    }
-  }
-
-  none
 }
