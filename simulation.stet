@@ -1,9 +1,11 @@
 // Lets the discontented take turns, and records what they do.
 
 import ./held_back { HeldBackSearch }
-import ./history { CapacityChange, Chain, Move, MoveId, Relocation }
-import ./places { PlaceId, is_rising }
-import ./population { AgentId, CapacityError, Change, Population }
+import ./history { CapacityChange, Chain, Move, MoveId }
+import ./past { Past }
+import ./places { is_rising }
+import ./population { AgentId, CapacityError, Population }
+import ./recording { Causes, make_move }
 import ./rounds { Rounds }
 import ./rules { Rules, Score }
 import ./town { Choice, Town }
@@ -13,72 +15,33 @@ pub type Outcome = settled | out_of_moves
 pub type Simulation<Agent: Owned> {
   town: Town<Agent>,
   rounds: Rounds,
-  // For each agent, the latest move that unsettled it.
-  unsettled_by: List<MoveId?>,
   pub readonly moves: List<Move>,
-  // For each move, those that it has prompted.
-  prompted: List<List<MoveId>>,
   pub readonly capacity_changes: List<CapacityChange>,
-  // The population at the start, and just after each move. It takes no room in a running program.
-  states: ProofOnly<List<Population<Agent>>>,
-  // The population just before each move.
-  befores: ProofOnly<List<Population<Agent>>>,
+  causes: Causes,
+  past: ProofOnly<Past<Agent>>,
 }
-  claim @states.size == @moves.size + 1 and @befores.size == @moves.size
-  // Between moves, only capacities change.
-  claim every id, before in @befores { @states[id].differs_only_in_capacities(before) }
-  claim @states[@moves.size].differs_only_in_capacities(@town.population)
-  // So the scores are still those that the last move left.
-  claim every agent, score in @town.scores {
-    identical(some(score), @town.rules.actual_score(@states[@moves.size], agent))
-  }
-  // The history tells what happened.
-  claim every id, move in @moves {
-    history.is_record_of(move, @town.rules, @befores[id], @states[id + 1])
-  }
-  claim @town.population.homes == history.replayed(@states[0].homes, @moves)
-  // Each move went by the capacities that the record gives for it, and so will any later one.
-  claim every id, before in @befores {
-    before.places.capacities
-      == history.capacities_for(id, @states[0].places.capacities, @capacity_changes)
-  }
-  claim every id: Int {
-    if id >= @moves.size {
-      @town.population.places.capacities
-        == history.capacities_for(id, @states[0].places.capacities, @capacity_changes)
-    }
-  }
-  // Nothing rewrites it, or changes the rules.
+  // The record tells what happened.
+  claim @past.leads_up_to(@town) and @past.bears_out_moves(@moves, @town)
+  claim @past.bears_out_capacities(@capacity_changes, @town)
+  // It also tells what led to what.
+  claim @past.bears_out_blame(@moves, @town.rules)
+  claim @past.bears_out_causes(@causes.unsettled_by, @moves, @town)
+  claim history.lists_promptings(@causes.prompted, @moves)
+  // Nothing changes the rules or rewrites the record.
   claim every method {
     identical(@town.rules, old @town.rules)
       and (old @moves).is_prefix_of(@moves)
-      and (old @states).is_prefix_of(@states)
-      and (old @befores).is_prefix_of(@befores)
+      and (old @past).is_prefix_of(@past)
   }
   claim every method except [set_capacity] { @capacity_changes == old @capacity_changes }
   // A call that adds nothing to the record leaves the run as it was.
   claim every pub method {
     if @moves.size == old @moves.size and @capacity_changes.size == old @capacity_changes.size {
-      @is_same_run(old self)
+      @town.is_same_town(old @town)
+        and identical(@rounds, old @rounds)
+        and identical(@causes, old @causes)
     }
   }
-  claim @unsettled_by.size == @town.scores.size
-  claim every agent, cause in @unsettled_by { history.names_unsettler(cause, agent, @moves) }
-  claim every id, move in @moves { history.is_explained(move, @moves[..id]) }
-  claim history.lists_promptings(@prompted, @moves)
-  // A cause is never stale, and never left out.
-  claim every agent, cause in @unsettled_by {
-    @town.rules.is_content(@town.population, agent)
-      or history.was_last_content(agent, cause, @town.rules, @states)
-  }
-  claim every id, move in @moves { history.blames_rightly(move, @town.rules, @states[..id + 1]) }
-
-spec fn Simulation.is_same_run(self, other: Simulation<Agent>) -> Bool {
-  @town.is_same_town(other.town)
-    and identical(@rounds, other.rounds)
-    and @unsettled_by == other.unsettled_by
-    and @prompted == other.prompted
-}
 
 pub fn Simulation.new(
   take population: Population<Agent>,
@@ -89,18 +52,16 @@ pub fn Simulation.new(
   claim identical(result.population(), old population) and identical(result.town.rules, old rules)
   claim result.moves.is_empty() and result.capacity_changes.is_empty()
 
-  unsettled_by = List<MoveId?>.filled(population.homes.size, none)
+  causes = Causes(population.homes.size)
   town = Town(population, rules, choice)
   spec start = town.population
   Simulation {
     town,
     rounds: Rounds(seed),
-    unsettled_by,
     moves: [],
-    prompted: [],
     capacity_changes: [],
-    states: proof_only([start]),
-    befores: proof_only([]),
+    causes,
+    past: proof_only(Past { states: [start], befores: [] }),
   }
 }
 
@@ -192,42 +153,18 @@ pub fn Simulation.step(edit self) -> Move? {
   }
 
   change = try @rounds.next_pick(edit @town)
-
-  // No change of capacity since the last move has unsettled anyone.
-  prove every agent: AgentId {
-    rules.is_content(@states[@moves.size], agent) == rules.is_content(before, agent)
-  }
-
-  prove every agent, _ in @unsettled_by {
-    if rules.is_content(before, agent) {
-      history.was_last_content(agent, @moves.size, rules, @states)
-    }
-  }
-
-  move = make_move(edit @town, change, @unsettled_by)
-  for agent in move.unsettled { @unsettled_by[agent] = @moves.size }
-  prove every agent, cause in @unsettled_by {
-    cause == if move.unsettled.has(agent) { @moves.size } else { (old @unsettled_by)[agent] }
-  }
-
-  prove every agent, cause in @unsettled_by {
-    rules.is_content(@town.population, agent)
-      or history.was_last_content(agent, cause, rules, @states)
-  }
-
-  // So each cause is still right once this move's population is added to the states.
-  prove every agent, cause in @unsettled_by {
-    if not rules.is_content(@town.population, agent) {
-      history.was_last_content(agent, cause, rules, @states + [@town.population])
-    }
-  } by {
-    history.stays_discontented(agent, cause, rules, @states, @town.population)
-  }
-
-  history.add_prompting(edit @prompted, @moves, move)
+  move = make_move(edit @town, change, @causes.unsettled_by)
+  @causes.add(@moves, move)
+  proof @past.keeps_causes_true(
+    @moves,
+    move,
+    old @town,
+    @town,
+    old @causes.unsettled_by,
+    @causes.unsettled_by,
+  )
   @moves.push(move)
-  @states = proof_only(@states + [@town.population])
-  @befores = proof_only(@befores + [before])
+  @past = proof_only(@past.with_move(before, @town.population))
   move
 }
 
@@ -253,7 +190,7 @@ pub fn Simulation.set_capacity(edit self, place: Int, capacity: Int) fails Capac
 
   // Nobody is turned out or unsettled, and nobody gains or loses a turn.
   claim before.differs_only_in_capacities(@population()) and identical(@scores(), old @town.scores)
-  claim identical(@moves, old @moves) and @unsettled_by == old @unsettled_by
+  claim identical(@moves, old @moves) and identical(@causes, old @causes)
   claim identical(@rounds, old @rounds)
 
   @town.population.check_capacity(place, capacity)
@@ -270,7 +207,7 @@ pub fn Simulation.chain_from(self, move: MoveId) -> Chain {
   require move < @moves.size
   claim history.is_chain_from(result, @moves, move)
 
-  history.chain_from(@moves, @prompted, move)
+  history.chain_from(@moves, @causes.prompted, move)
 }
 
 // Returns a chain for each move that no other prompted. Every move is in exactly one of them.
@@ -278,41 +215,4 @@ pub fn Simulation.chains(self) -> List<Chain> {
   claim history.are_all_chains(result, @moves)
 
   history.all_chains(@moves)
-}
-
-// Makes a change, and returns its record.
-fn make_move<Agent: Owned>(edit town: Town<Agent>, change: Change, causes: [MoveId?]) -> Move {
-  proved require town.rules.is_permitted(town.population, change)
-  proved require causes.size == town.scores.size
-  claim identical(town.rules, old town.rules) and result.change() == change
-  claim history.is_record_of(result, town.rules, old town.population, town.population)
-  claim result.mover.unsettled_by == causes[change.agent]
-  claim if result.partner is some(partner) { partner.unsettled_by == causes[partner.agent] }
-
-  mover_was = standing(town, change.agent)
-  partner_was = change.partner.map(partner => standing(town, partner))
-  unsettled = town.apply(change)
-  Move {
-    mover: relocation(town, mover_was, causes),
-    partner: partner_was.map(was => relocation(town, was, causes)),
-    unsettled,
-  }
-}
-
-data Standing { agent: AgentId, place: PlaceId, score: Score }
-
-fn standing<Agent: Owned>(town: Town<Agent>, agent: AgentId) -> Standing {
-  Standing { agent, place: town.population.homes[agent], score: town.scores[agent] }
-}
-
-fn relocation<Agent: Owned>(town: Town<Agent>, before: Standing, causes: [MoveId?]) -> Relocation {
-  after = standing(town, before.agent)
-  Relocation {
-    agent: before.agent,
-    from: before.place,
-    to: after.place,
-    score_before: before.score,
-    score_after: after.score,
-    unsettled_by: causes[before.agent],
-  }
 }

@@ -1,3 +1,4 @@
+import ./history { Relocation }
 import ./places { Places }
 import ./samples/boards { two_groups, wanting_alike }
 import ./samples/chases { chasing }
