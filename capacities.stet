@@ -25,7 +25,7 @@ CapacityError is Shown {
 internal spec fn Population.can_have_capacity(self, place: Int, capacity: Int) -> Bool {
   0 <= place < @occupants.size
     and capacity >= @occupants[place].size
-    and @places.seat_count - @places.capacities[place] + capacity <= 1 << 56
+    and @places.seat_count - @places.capacities[place] + capacity <= max_seats
 }
 
 // Fails if a place can't be given a capacity.

@@ -2,10 +2,10 @@
 
 part of population
 
-// A move to a vacancy, or a trade if there's a partner.
+// A move to a vacancy, or a trade if there's a partner. It's never a change of capacity.
 pub data Change { agent: AgentId, to: PlaceId, partner: AgentId? = none }
 
-// Whether there's room for a change, whatever anyone thinks of it.
+// Whether there's room for a move or trade, whatever anyone thinks of it.
 internal fn Population.is_possible(self, change: Change) -> Bool {
   // Nothing that has room is overlooked, or a population could be called settled too soon.
   claim if change.agent < @homes.size and change.to != @homes[change.agent] {
@@ -26,7 +26,7 @@ internal fn Population.is_possible(self, change: Change) -> Bool {
   }
 }
 
-// Returns what the change's agent would see after it. The agent is gone from the place that it
+// Returns what an agent would see after its move or trade. It's gone from the place that it
 // left, and its partner is there instead.
 internal fn Population.view_after(self, change: Change) -> View {
   proved require @is_possible(change)
@@ -89,14 +89,14 @@ internal spec fn Population.is_near(self, place: PlaceId, other: PlaceId) -> Boo
   place == other or @places.links[other].has(place)
 }
 
-// Whether a change can be seen from a place.
-internal spec fn Population.is_reached(self, change: Change, place: PlaceId) -> Bool {
+// Whether a move or trade can be seen from a place.
+internal spec fn Population.is_in_sight(self, change: Change, place: PlaceId) -> Bool {
   require @is_possible(change)
 
   @is_near(place, @homes[change.agent]) or @is_near(place, change.to)
 }
 
-// Whether the change's agent, and its partner if it has one, are all that have moved.
+// Whether the mover, and its partner if it has one, are all that have moved.
 internal spec fn Population.leads_to(self, change: Change, after: Population<Agent>) -> Bool {
   require @is_possible(change)
 

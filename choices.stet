@@ -11,15 +11,16 @@ pub type Choice =
   // equals, the highest score.
   | nearest
 
-// These two numbers decide what a seed gives. Any value would be as fair, but another one
-// makes other draws, or lists tied options in another order. tests/seeds.tests would notice.
+// A turn first tries a shortcut: guessing at random, or under `nearest` searching the places
+// nearby. Each stops at an eighth of the candidates, so that when it finds nothing, it has added
+// little to the cost of going through them all.
 //
-// Each limits a shortcut to an eighth of the candidates, so that when it finds nothing, it has
-// added little to the cost of going through them all.
+// Don't tune these, since they decide what a seed gives. Other values would be as fair, but would
+// make other draws or list tied options in another order, and so alter every user's runs.
 const candidates_per_guess = 8
 const candidates_per_nearby_place = 8
 
-// Picks a change for an agent's turn, and remembers it if there's none.
+// Picks a move or trade for an agent's turn, and remembers it if there's none.
 internal fn Town.choose(edit self, agent: AgentId, edit rng: Rng) -> Change? {
   claim @is_same_town(old self)
   claim if result is some(change) {
@@ -39,9 +40,10 @@ internal spec fn Town.is_stuck(self, agent: AgentId) -> Bool {
   }
 }
 
-// The answer doesn't depend on who's waiting, or on the generator. Trying the turns that come next,
-// from the last of `waiting`, keeps this about as quick as the next move, so a caller can ask after
-// every one. A fixed order would go through the same stuck agents and useless places each time.
+// Whether nobody has an option. That doesn't depend on who's waiting, or on the generator. Trying
+// the turns that come next, from the last of `waiting`, keeps this about as quick as the next move,
+// so a caller can ask after every one. A fixed order would go through the same stuck agents and
+// useless places each time.
 internal fn Town.is_settled(self, waiting: [AgentId], rng: Rng) -> Bool {
   claim result == @rules.permits_nothing(@population)
 
@@ -61,7 +63,7 @@ internal fn Town.is_settled(self, waiting: [AgentId], rng: Rng) -> Bool {
   true
 }
 
-// Picks one of an agent's permitted changes. Those that it likes equally are equally likely.
+// Picks one of an agent's options. Those that it likes equally are equally likely.
 fn Town.pick(self, agent: AgentId, edit rng: Rng) -> Change? {
   claim if result is some(change) {
     @rules.is_permitted(@population, change)
@@ -87,8 +89,7 @@ fn Town.pick(self, agent: AgentId, edit rng: Rng) -> Change? {
   if tied.is_empty() { none } else { tied[rng.below(tied.size)] }
 }
 
-// A few guesses usually find a permitted change, so only an agent with few options or none pays to
-// list them all.
+// A few guesses usually find an option, so only an agent with few or none pays to list them all.
 fn Town.guess_option(self, agent: AgentId, edit survey: Survey, edit rng: Rng) -> Change? {
   proved require is_from_home(survey, @population, agent)
   claim is_from_home(survey, @population, agent)

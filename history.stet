@@ -170,7 +170,7 @@ internal spec fn was_last_content<Agent: Owned>(
 }
 
 // Counts the promptings that lead from one move to another, if any do.
-spec fn distance(moves: [Move], first: MoveId, last: MoveId) -> Int? {
+spec fn promptings_between(moves: [Move], first: MoveId, last: MoveId) -> Int? {
   decreases last
   claim if result is some(count) { count >= 0 and first <= last < moves.size }
 
@@ -178,19 +178,19 @@ spec fn distance(moves: [Move], first: MoveId, last: MoveId) -> Int? {
   if last == first { return 0 }
   cause = try moves[last].prompted_by()
   if cause >= last { return none }
-  (try distance(moves, first, cause)) + 1
+  (try promptings_between(moves, first, cause)) + 1
 }
 
 // Whether a chain has just the moves that one move led to, in order, and its longest line's length.
 internal spec fn is_chain_from(chain: Chain, moves: [Move], first: MoveId) -> Bool {
   is_rising(chain.moves)
     and (every id: MoveId {
-      chain.moves.has(id) == (distance(moves, first, id) is not none)
+      chain.moves.has(id) == (promptings_between(moves, first, id) is not none)
     })
     and (every id in chain.moves {
-      distance(moves, first, id) is some(count) and count <= chain.depth
+      promptings_between(moves, first, id) is some(count) and count <= chain.depth
     })
-    and any id in chain.moves { distance(moves, first, id) == chain.depth }
+    and any id in chain.moves { promptings_between(moves, first, id) == chain.depth }
 }
 
 // Whether each chain is that of a move which nothing prompted, and each move is in exactly one.
@@ -239,13 +239,18 @@ internal fn chain_from(moves: [Move], prompted: [List<MoveId>], first: MoveId) -
   var found = Set.of([first]), deepest: List<MoveId> = [first], depth: Size = 0
   loop {
     invariant not deepest.is_empty()
-    invariant every id: MoveId { deepest.has(id) == (distance(moves, first, id) == depth) }
     invariant every id: MoveId {
-      found.has(id) == (distance(moves, first, id) is some(count) and count <= depth)
+      deepest.has(id) == (promptings_between(moves, first, id) == depth)
+    }
+
+    invariant every id: MoveId {
+      found.has(id) == (promptings_between(moves, first, id) is some(count) and count <= depth)
     }
 
     next = deepest.flat_map(id => prompted[id])
-    prove every id: MoveId { next.has(id) == (distance(moves, first, id) == depth + 1) }
+    prove every id: MoveId {
+      next.has(id) == (promptings_between(moves, first, id) == depth + 1)
+    }
 
     if next.is_empty() { break }
     found.extend(next)
@@ -254,7 +259,7 @@ internal fn chain_from(moves: [Move], prompted: [List<MoveId>], first: MoveId) -
   }
 
   prove every id: MoveId {
-    if distance(moves, first, id) is some(count) { count <= depth }
+    if promptings_between(moves, first, id) is some(count) { count <= depth }
   } by {
     has_no_gap(moves, first, id, depth)
   }
@@ -287,7 +292,7 @@ internal fn all_chains(moves: [Move]) -> List<Chain> {
     invariant every each, position in positions {
       position.chain < chains.size
         and chains[position.chain].moves.has(each)
-        and distance(moves, chains[position.chain].moves[0], each) == position.depth
+        and promptings_between(moves, chains[position.chain].moves[0], each) == position.depth
     }
 
     if move.prompted_by() is some(cause) {
@@ -304,7 +309,7 @@ internal fn all_chains(moves: [Move]) -> List<Chain> {
 
   prove every chain in chains { is_chain_from(chain, moves, chain.moves[0]) } by {
     prove every id in 0..moves.size {
-      if distance(moves, chain.moves[0], id) is not none { chain.moves.has(id) }
+      if promptings_between(moves, chain.moves[0], id) is not none { chain.moves.has(id) }
     } by {
       has_one_beginning(moves, chain.moves[0], chains[positions[id].chain].moves[0], id)
     }

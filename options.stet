@@ -20,7 +20,7 @@ internal fn Town.agrees_to(self, change: Change) -> Bool {
   @rules.agrees_to(@population, change, agent => @scores[agent])
 }
 
-// Returns every change that's permitted for an agent, once each.
+// Returns every move and trade that's permitted for an agent, once each.
 internal fn Town.options(self, agent: AgentId, edit survey: Survey) -> List<Change> {
   proved require is_from_home(survey, @population, agent)
   claim is_from_home(survey, @population, agent)
@@ -40,7 +40,7 @@ internal fn Town.options(self, agent: AgentId, edit survey: Survey) -> List<Chan
   @candidates(agent).filter(change => @permits(change, edit survey))
 }
 
-// Returns an agent's permitted changes that would take it to one of some places.
+// Returns the options that would take an agent to one of some places.
 fn Town.options_in(self, agent: AgentId, area: [PlaceId], edit survey: Survey) -> List<Change> {
   proved require is_from_home(survey, @population, agent)
   proved require every place in area { place < @population.places.count() }

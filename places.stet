@@ -6,6 +6,12 @@ import ./survey { Survey }
 // Places are numbered from 0, in the order that they were given.
 pub type PlaceId = Size
 
+// A map's seats are counted in a Size, so the code refuses a total over `Size.largest()`. This is
+// the same limit, written out for the claims so that it doesn't come from the code that they judge.
+internal const max_seats = 1 << 56
+
+expect max_seats == Size.largest()
+
 pub type PlacesError = negative_capacity(PlaceId) | bad_link(Int, Int) | too_large
 
 PlacesError is Shown {
@@ -51,7 +57,7 @@ internal spec fn is_rising(ids: [Size]) -> Bool {
 pub fn Places.new(capacities: [Int], links: [(Int, Int)]) -> Places fails PlacesError {
   claim succeeds
     == ((every capacity in capacities { capacity >= 0 })
-      and capacities.sum() <= 1 << 56
+      and capacities.sum() <= max_seats
       and every (a, b) in links { 0 <= a < capacities.size and 0 <= b < capacities.size })
   claim if succeeds {
     result.capacities == capacities and has_just(result.links, links)
@@ -146,7 +152,7 @@ pub fn Places.grid(
 pub fn Places.count(self) -> Size { @capacities.size }
 
 internal fn Places.set_capacity(edit self, place: PlaceId, capacity: Size) {
-  proved require place < @count() and @seat_count - @capacities[place] + capacity <= 1 << 56
+  proved require place < @count() and @seat_count - @capacities[place] + capacity <= max_seats
   claim @links == old @links and @capacities == (old @capacities).with_item_at(place, capacity)
 
   @seat_count = @seat_count - @capacities[place] + capacity

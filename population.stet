@@ -3,7 +3,7 @@
 part capacities, changes, proofs/population
 
 import random { Rng }
-import ./places { PlaceId, Places, is_rising }
+import ./places { PlaceId, Places, is_rising, max_seats }
 import ./seeds
 
 // Agents are numbered from 0, in the order that they were given.

@@ -47,7 +47,7 @@ internal fn Rounds.next_pick<Agent: Owned>(edit self, edit town: Town<Agent>) ->
   change
 }
 
-// Gives turns to those who are waiting, until one finds a change. If none does, all still wait.
+// Gives turns to those who are waiting, until one picks an option. If none does, all still wait.
 fn take_turns<Agent: Owned>(
   edit town: Town<Agent>,
   edit waiting: List<AgentId>,

@@ -53,7 +53,7 @@ pub fn Rules.score_of(self, population: Population<Agent>, agent: AgentId) -> Sc
   @judge(population.agents, agent, population.view(agent))
 }
 
-// Returns the score that the change's agent would have after it.
+// Returns the score that an agent would have after its move or trade.
 internal fn Rules.score_after(self, population: Population<Agent>, change: Change) -> Score {
   proved require population.is_possible(change)
   claim identical(some(result), @expected_score(population, change))
@@ -108,8 +108,8 @@ internal fn Rules.reach_of(self, population: Population<Agent>, agent: AgentId) 
   @reach(population.agents[agent])
 }
 
-// Whether a change is within the reach of everyone who would move. One survey from the agent's home
-// serves for all of its changes, and for their partners.
+// Whether a move or trade is within the reach of everyone who would move. One survey from the
+// agent's home serves for all that it tries, and for their partners.
 internal fn Rules.reaches(
   self,
   population: Population<Agent>,
@@ -175,7 +175,7 @@ internal spec fn Rules.can_go(
     and if reach is :links(limit) { population.places.is_within(from, to, limit) }
 }
 
-// Whether a change would be permitted if everybody's reach were unlimited.
+// Whether a move or trade would be permitted if everybody's reach were unlimited.
 internal spec fn Rules.is_agreed(self, population: Population<Agent>, change: Change) -> Bool {
   population.is_possible(change)
     and @is_wanted(population, change)
@@ -224,8 +224,12 @@ spec fn Rules.score_for(self, agents: [Agent], agent: AgentId, sight: Sight) -> 
   @ask(agents[agent], surroundings_of(agents, sight))
 }
 
+// A list in a claim may be of any length, but one that's handed to the user's score has to fit in a
+// running program. This limit is Stet's, and no rule of the package.
+const longest_list = 1 << 48
+
 spec fn is_in_range<Agent: Owned>(agents: [Agent], sight: Sight) -> Bool {
-  0 <= sight.housemate_count <= sight.neighbors.size <= 1 << 48
+  0 <= sight.housemate_count <= sight.neighbors.size <= longest_list
     and every neighbor in sight.neighbors { neighbor < agents.size }
 }
 

@@ -21,7 +21,7 @@ test "a trade has to improve both" {
   expect not wanting(1.0).permits(row("xox"), Change { agent: 1, to: 0, partner: 0 })
 }
 
-test "either kind of change can be forbidden" {
+test "either moves or trades can be forbidden" {
   (allows_moves, allows_trades) = (each(false, true), each(false, true))
   rules = Rules { ..wanting(1.0), allows_moves, allows_trades }
   expect rules.permits(row("xo.x"), Change { agent: 0, to: 2 }) == allows_moves

@@ -198,8 +198,8 @@ pub fn Simulation.set_capacity(edit self, place: Int, capacity: Int) fails Capac
   if capacity == old_capacity { return }
 
   @town.set_capacity(place, capacity)
-  change = CapacityChange { place, old_capacity, new_capacity: capacity, moves_before: @moves.size }
-  @capacity_changes.push(change)
+  entry = CapacityChange { place, old_capacity, new_capacity: capacity, moves_before: @moves.size }
+  @capacity_changes.push(entry)
 }
 
 // Returns the chain that a move began. It takes time in keeping with that chain's size.

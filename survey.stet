@@ -115,7 +115,7 @@ internal fn Survey.widen_to(edit self, limit: Int) {
   prove every place: PlaceId {
     if @places.is_within(@origin, place, limit) { @distances.has(place) }
   } by {
-    @settles(place, limit)
+    @knows_routes_to(place, limit)
   }
 }
 
@@ -131,7 +131,7 @@ internal fn Survey.is_within(edit self, place: PlaceId, limit: Int) -> Bool {
   claim result == @places.is_within(place, @origin, limit)
 
   while @radius < limit and not @distances.has(place) and not @ring.is_empty() { @widen() }
-  proof @settles(place, limit)
+  proof @knows_routes_to(place, limit)
   proof runs_both_ways(@places, @origin, place, limit)
   @distances.get(place) is some(distance) and distance <= limit
 }
@@ -145,7 +145,7 @@ internal fn Survey.distance_to(edit self, place: PlaceId) -> Size? {
     @places.is_within(@origin, place, limit)
       == (@distances.get(place) is some(distance) and distance <= limit)
   } by {
-    @settles(place, limit)
+    @knows_routes_to(place, limit)
   }
 
   @distances.get(place)

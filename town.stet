@@ -1,5 +1,5 @@
 // A population under its rules, with the scores and vacancies kept up to date so that a permitted
-// change is quick to find.
+// move or trade is quick to find. options.stet lists those, and choices.stet picks among them.
 
 part choices, options, proofs/town
 
@@ -30,7 +30,7 @@ internal type Town<Agent: Owned> {
   }
   claim @memo.disturbed_at.size == @population.places.count()
     and @memo.stuck_at.size == @scores.size
-  // What was refused stays refused, until something changes at one end of it.
+  // The memo hides no permitted move or trade, since something has happened at one end of each.
   claim every change: Change {
     if @rules.is_permitted(@population, change) {
       max(@memo.disturbed_at[@population.homes[change.agent]], @memo.disturbed_at[change.to])
@@ -82,7 +82,7 @@ internal fn Town.new(
   Town { population, rules, choice, scores, discontented, vacancies, memo }
 }
 
-// Makes a change, and returns the agents who were content before it and now aren't.
+// Makes a move or trade, and returns the agents who were content before it and now aren't.
 internal fn Town.apply(edit self, change: Change) -> List<AgentId> {
   proved require @rules.is_permitted(@population, change)
   claim identical(@rules, old @rules) and (old @population).leads_to(change, @population)
@@ -157,7 +157,6 @@ internal fn Town.set_capacity(edit self, place: PlaceId, capacity: Size) {
 
   @population.set_capacity(place, capacity)
   if @population.has_vacancy(place) { @vacancies.add(place) } else { @vacancies.swap_remove(place) }
-
   @memo.disturb([place])
 
   prove every change: Change {

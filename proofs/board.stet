@@ -72,6 +72,6 @@ spec fn Board.nearer(self, at: Size, goal: Size, length: Length) -> Size {
 }
 
 proof fn Board.numbers_cell(self, cell: Cell) {
-  require @has(cell) and @columns * @rows <= 1 << 56
+  require @has(cell) and @columns * @rows <= Size.largest()
   claim 0 <= @place(cell) < @columns * @rows and @cell(@place(cell)) == cell
 }

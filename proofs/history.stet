@@ -3,7 +3,8 @@
 part of history
 
 proof fn has_one_beginning(moves: [Move], a: MoveId, b: MoveId, last: MoveId) {
-  require distance(moves, a, last) is not none and distance(moves, b, last) is not none
+  require promptings_between(moves, a, last) is not none
+    and promptings_between(moves, b, last) is not none
   require moves[a].prompted_by() is none and moves[b].prompted_by() is none
   decreases last
   claim a == b
@@ -13,9 +14,9 @@ proof fn has_one_beginning(moves: [Move], a: MoveId, b: MoveId, last: MoveId) {
 
 // If no move is just one prompting beyond a depth, none is any farther.
 proof fn has_no_gap(moves: [Move], first: MoveId, last: MoveId, depth: Size) {
-  require every id: MoveId { distance(moves, first, id) != depth + 1 }
+  require every id: MoveId { promptings_between(moves, first, id) != depth + 1 }
   decreases last
-  claim if distance(moves, first, last) is some(count) { count <= depth }
+  claim if promptings_between(moves, first, last) is some(count) { count <= depth }
 
   if last < moves.size and moves[last].prompted_by() is some(cause) and cause < last {
     has_no_gap(moves, first, cause, depth)

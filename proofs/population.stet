@@ -1,4 +1,4 @@
-// Lemmas about random seats, and about what a change does to each agent's neighbors.
+// Lemmas about random seats, and about what a move or trade does to each agent's neighbors.
 
 part of population
 
@@ -24,7 +24,7 @@ proof fn same_members(a: [AgentId], b: [AgentId]) {
   claim a == b
 }
 
-// This holds for a trade's partner too, since the reversed change leads to the same population.
+// This holds for a trade's partner too, since the reversed trade leads to the same population.
 proof fn mover_gets_expected<Agent: Owned>(
   before: Population<Agent>,
   change: Change,
@@ -76,7 +76,7 @@ proof fn far_place_keeps_occupants<Agent: Owned>(
   place: PlaceId,
 ) {
   require before.is_possible(made) and before.leads_to(made, after)
-  require place < before.occupants.size and not before.is_reached(made, place)
+  require place < before.occupants.size and not before.is_in_sight(made, place)
   claim after.occupants[place] == before.occupants[place]
   claim every linked in before.places.links[place] {
     after.occupants[linked] == before.occupants[linked]
@@ -97,8 +97,8 @@ internal proof fn far_change_looks_the_same<Agent: Owned>(
   other: Change,
 ) {
   require before.is_possible(made) and before.leads_to(made, after) and after.is_possible(other)
-  require not before.is_reached(made, after.homes[other.agent])
-    and not before.is_reached(made, other.to)
+  require not before.is_in_sight(made, after.homes[other.agent])
+    and not before.is_in_sight(made, other.to)
   claim before.is_possible(other) and before.homes[other.agent] == after.homes[other.agent]
   claim before.sight(other.agent) == after.sight(other.agent)
   claim before.expected_sight(other) == after.expected_sight(other)

@@ -57,7 +57,7 @@ proof fn Survey.next_ring(self, place: PlaceId) {
 }
 
 // Once a survey has found a place, or has run out of places, it knows all about the routes there.
-proof fn Survey.settles(self, place: PlaceId, limit: Int) {
+proof fn Survey.knows_routes_to(self, place: PlaceId, limit: Int) {
   require @distances.has(place) or @ring.is_empty() or limit <= @radius
   decreases limit
   claim @places.is_within(@origin, place, limit)
@@ -73,7 +73,7 @@ proof fn Survey.settles(self, place: PlaceId, limit: Int) {
     if limit > @radius
         and @places.links[place].first_where(last => @places.is_within(@origin, last, limit - 1))
           is some(last) {
-      @settles(last, limit - 1)
+      @knows_routes_to(last, limit - 1)
       @next_ring(place)
     }
   }

@@ -1,4 +1,4 @@
-// Lemmas that show that the search misses no permitted change.
+// Lemmas that show that the search misses no permitted move or trade.
 
 part of town
 
@@ -26,12 +26,12 @@ proof fn far_change_was_permitted<Agent: Owned>(
 ) {
   require before.is_possible(made) and before.leads_to(made, after)
   require rules.is_permitted(after, other)
-  claim before.is_reached(made, after.homes[other.agent])
-    or before.is_reached(made, other.to)
+  claim before.is_in_sight(made, after.homes[other.agent])
+    or before.is_in_sight(made, other.to)
     or rules.is_permitted(before, other)
 
-  if not before.is_reached(made, after.homes[other.agent])
-      and not before.is_reached(made, other.to) {
+  if not before.is_in_sight(made, after.homes[other.agent])
+      and not before.is_in_sight(made, other.to) {
     population.far_change_looks_the_same(before, made, after, other)
     if other.partner is some(partner) {
       population.far_change_looks_the_same(before, made, after, after.reversed(other, partner))
@@ -39,7 +39,7 @@ proof fn far_change_was_permitted<Agent: Owned>(
   }
 }
 
-// Capacities only decide whether there's room for a change.
+// Capacities only decide whether there's room for a move.
 proof fn was_permitted_if_possible<Agent: Owned>(
   rules: Rules<Agent>,
   before: Population<Agent>,

@@ -29,7 +29,7 @@ fn main() {
   taken = time_changes(300, 1)
   if taken > 1s { panic("18,000 changes took {taken}") }
 
-  // Each makes 200,000 changes. The margin allows for a busy machine.
+  // Each sets 200,000 capacities. The margin allows for a busy machine.
   (small, large) = (time_changes(20, 2500), time_changes(1000, 1))
   if large > small * 10 + 1s { panic("a million places took {large}, and 400 took {small}") }
 }

@@ -34,7 +34,7 @@ test "asking about an agent, a place or a move that doesn't exist panics" {
   expect tasks.isolated(() => ask(question)) fails tasks.StopReport { .. }
 }
 
-test "a change that names an agent or a place that doesn't exist isn't permitted" {
+test "a move or trade that names an agent or a place that doesn't exist isn't permitted" {
   change = each(
     Change { agent: 1, to: 1 },
     Change { agent: 0, to: 2 },

@@ -16,7 +16,7 @@ pub data Model {
   // Each agent's limit, in links. Those past the end of the list have none either.
   reaches: List<Int?> = [],
   choice: Choice = :random,
-  // Whether a replay sets capacities between its steps, and the changes that it has made.
+  // Whether a replay sets capacities between its steps, and the record of those that it has set.
   is_resized: Bool = false,
   capacity_changes: List<CapacityChange> = [],
 }
@@ -116,7 +116,7 @@ pub fn Model.is_held_back(self, agent: Int) -> Bool {
   not @has_option(agent) and Model { ..self, reaches: [] }.has_option(agent)
 }
 
-// An agent takes one of the permitted changes that rank lowest.
+// An agent takes one of the permitted moves and trades that rank lowest.
 fn Model.rank(self, change: Change) -> (Bool, Int, Int) {
   after = @after(change)
   score = after.score(change.agent).to_int() else panic("a whim is a whole number")
@@ -134,7 +134,7 @@ pub fn Model.favorites(self, agent: Int) -> List<Change> {
   options.filter(change => @rank(change) == lowest)
 }
 
-// Returns false if the change is refused.
+// Returns false if the new capacity is refused.
 pub fn Model.set_capacity(edit self, place: Int, capacity: Int, moves_before: Size) -> Bool {
   old_capacity = @capacities.get(place) else return false
   if capacity < @homes.count(home => home == place) { return false }
