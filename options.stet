@@ -2,8 +2,9 @@
 
 part of town
 
-// Gives the same answer as the rules do, without working out again what's already known.
-internal fn Town.permits(self, change: Change, edit survey: Survey) -> Bool {
+// Gives the same answer as the rules do, without working out again what's already known. It's
+// inline because a scan calls it for every candidate, and the memo rules most of them out at once.
+internal inline fn Town.permits(self, change: Change, edit survey: Survey) -> Bool {
   proved require is_from_home(survey, @population, change.agent)
     and change.to < @population.places.count()
   claim is_from_home(survey, @population, change.agent)
@@ -17,7 +18,7 @@ internal fn Town.permits(self, change: Change, edit survey: Survey) -> Bool {
 internal fn Town.agrees_to(self, change: Change) -> Bool {
   claim result == @rules.is_agreed(@population, change)
 
-  @rules.agrees_to(@population, change, agent => @scores[agent])
+  @rules.agrees_to(@population, change, @scores)
 }
 
 // Returns every move and trade that's permitted for an agent, once each.
@@ -124,13 +125,18 @@ internal fn Town.guess(
   edit rng: Rng,
   suits: fn(Change) -> Bool,
 ) -> Change? {
-  count = @candidate_count()
   for _ in 0..tries {
-    change = @candidate(agent, rng.below(count))
+    change = @random_candidate(agent, edit rng)
     if suits(change) { return change }
   }
 
   none
+}
+
+fn Town.random_candidate(self, agent: AgentId, edit rng: Rng) -> Change {
+  claim result.agent == agent and result.to < @population.places.count()
+
+  @candidate(agent, rng.below(@candidate_count()))
 }
 
 internal fn Town.candidate_count(self) -> Int {

@@ -75,30 +75,41 @@ fn Rules.judge(self, agents: [Agent], agent: AgentId, view: View) -> Score {
 pub fn Rules.permits(self, population: Population<Agent>, change: Change) -> Bool {
   claim result == @is_permitted(population, change)
 
-  if not @agrees_to(population, change, agent => @score_of(population, agent)) { return false }
+  if not @agrees_to(population, change, kept_scores: none) { return false }
   var survey = Survey(population.places, population.homes[change.agent])
   @reaches(population, change, edit survey)
 }
 
-// Whether a move or trade would be permitted if everybody's reach were unlimited. `score_now` gives
-// an agent's present score, so that a caller who keeps the scores needn't have them worked out.
+// Whether a move or trade would be permitted if everybody's reach were unlimited. A caller that
+// keeps everyone's present score can pass those, to save working them out.
 internal fn Rules.agrees_to(
   self,
   population: Population<Agent>,
   change: Change,
-  score_now: fn(AgentId) -> Score,
+  kept_scores: [Score]?,
 ) -> Bool {
+  proved require if kept_scores is some(scores) { @are_scores_of(population, scores) }
+  claim result == @is_agreed(population, change)
+
   if not population.is_possible(change) { return false }
-  is_allowed = if change.partner is none { @allows_moves } else { @allows_trades }
-  if not is_allowed or not @wants(population, change, score_now(change.agent)) { return false }
-  partner = change.partner else return true
-  @wants(population, population.reversed(change, partner), score_now(partner))
+  partner = change.partner else return @allows_moves and @wants(population, change, kept_scores)
+  @allows_trades
+    and @wants(population, change, kept_scores)
+    and @wants(population, population.reversed(change, partner), kept_scores)
 }
 
-fn Rules.wants(self, population: Population<Agent>, change: Change, score_now: Score) -> Bool {
+fn Rules.wants(self, population: Population<Agent>, change: Change, kept_scores: [Score]?) -> Bool {
   proved require population.is_possible(change)
+  proved require if kept_scores is some(scores) { @are_scores_of(population, scores) }
+  claim result == @is_wanted(population, change)
 
-  score_now < @content_at and @score_after(population, change) > score_now
+  now = if kept_scores is some(scores) {
+    scores[change.agent]
+  } else {
+    @score_of(population, change.agent)
+  }
+
+  now < @content_at and @score_after(population, change) > now
 }
 
 internal fn Rules.reach_of(self, population: Population<Agent>, agent: AgentId) -> Reach {
@@ -205,6 +216,11 @@ internal spec fn Rules.actual_score(self, population: Population<Agent>, agent: 
   require agent < population.homes.size
 
   @score_for(population.agents, agent, population.sight(agent))
+}
+
+internal spec fn Rules.are_scores_of(self, population: Population<Agent>, scores: [Score]) -> Bool {
+  scores.size == population.homes.size
+    and every agent, score in scores { identical(some(score), @actual_score(population, agent)) }
 }
 
 internal spec fn Rules.expected_score(
