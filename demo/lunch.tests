@@ -17,3 +17,31 @@ test "the README's examples print what they always have" {
     "after 6 moves",
   ]
 }
+
+const readme: [u8] = embed "../README.md"
+const source: [u8] = embed "lunch.stet"
+
+// Returns the README's fenced blocks that are marked with a language.
+fn blocks(language: Str) -> List<Text> {
+  var found = List<Text>()
+  for at, piece in readme.utf8_lossy().split_text("```").list() {
+    (mark, block) = piece.cut('\n')
+    if at % 2 == 1 and mark == language { found.push(block else "") }
+  }
+
+  found
+}
+
+// A user imports the package by another name.
+fn code_lines(code: Str) -> List<Text> {
+  code.lines()
+    .filter(line => not line.is_blank() and not line.starts_with("import"))
+    .map(line => Text(line))
+}
+
+test "the README shows this program, and what it prints" {
+  // The first line is this program's own comment.
+  expect code_lines(blocks("stet").join("")).sorted()
+    == code_lines(source.utf8_lossy())[1..].sorted()
+  expect blocks("").join("") == printed()
+}
