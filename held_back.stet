@@ -52,8 +52,8 @@ fn HeldBackSearch.find_permitted(edit self, agent: AgentId) -> Change? {
   prove if found is some(change) { change.agent == agent }
   prove if found is some(change) { town.rules.is_permitted(town.population, change) }
   prove if found is none {
-    every c in town.candidates(agent).remaining() {
-      not town.rules.is_permitted(town.population, c)
+    every change in town.candidates(agent).remaining() {
+      not town.rules.is_permitted(town.population, change)
     }
   }
 
