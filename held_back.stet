@@ -50,7 +50,11 @@ fn HeldBackSearch.find_permitted(edit self, agent: AgentId) -> Change? {
 
   found = @shortcuts.find(town, agent, change => town.permits(change, edit survey))
   prove if found is some(change) { change.agent == agent }
+
+  // A shortcut is tested like any other candidate, so it can't give a wrong answer.
   prove if found is some(change) { town.rules.is_permitted(town.population, change) }
+
+  // And the search only gives up once it has been through them all.
   prove if found is none {
     every change in town.candidates(agent).remaining() {
       not town.rules.is_permitted(town.population, change)

@@ -29,12 +29,6 @@ internal proof fn Past.keeps_causes_true(
     rules.is_content(@states[moves.size], agent) == rules.is_content(before.population, agent)
   }
 
-  prove every agent, _ in causes {
-    if rules.is_content(before.population, agent) {
-      history.was_last_content(agent, moves.size, rules, @states)
-    }
-  }
-
   prove every agent, cause in causes {
     rules.is_content(after.population, agent)
       or history.was_last_content(agent, cause, rules, @states)
