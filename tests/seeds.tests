@@ -59,6 +59,11 @@ test "each way of choosing gives its recorded runs, with a reach and without" {
   expect fingerprint(Places.grid(12, 12), 130, wanting_alike(0.5, reach), choice) == recorded
 }
 
+// Here many searches stop close to the limit in choices.stet, so even a small edit to that shows.
+test "a board where the nearest gain is often far away gives its recorded runs" {
+  expect fingerprint(Places.grid(16, 16), 200, plain(0.7), :nearest) == 425_105_304
+}
+
 // The first thing that the scattering, the run and the baseline each leave to chance. Each is a
 // choice between 0 and 1.
 fn first_draws(seed: Int) -> [Int; 3] {
